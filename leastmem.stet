@@ -2,9 +2,17 @@
 
 pub module
 
-import ./src/tree
+import ./src/plan
+import ./src/tree as trees
 
-pub type Amount = tree.Amount
-pub type Node = tree.Node
-pub type Tree = tree.Tree
-pub type TreeError = tree.TreeError
+pub type Amount = trees.Amount
+pub type Node = trees.Node
+pub type Tree = trees.Tree
+pub type TreeError = trees.TreeError
+pub type Plan = plan.Plan
+pub type Step = plan.Step
+pub type OrderError = plan.OrderError
+
+// Returns the plan that runs the nodes in the given order. It fails unless that order runs every
+// node once, after its children.
+pub fn replay(tree: Tree, order: [Int]) -> Plan fails OrderError { plan.replay(tree, order) }

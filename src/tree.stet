@@ -52,6 +52,9 @@ pub fn Tree.new(take nodes: List<Node>) -> Tree fails TreeError {
   Tree { nodes, root, children, top_down }
 }
 
+// The memory that a node's children's results take together.
+pub fn Tree.input_size(self, node: Int) -> Int { @children[node].sum(child => @nodes[child].size) }
+
 fn list_children(nodes: [Node]) -> List<List<Int>> fails TreeError {
   var children = List.filled(nodes.size, List<Int>())
   for id, node in nodes {

@@ -1,0 +1,45 @@
+// Trees for the other tests.
+
+import leastmem { Node }
+import random
+
+// Two branches that each swell, shrink, and then end large. Finishing either one leaves 8 held
+// during the other's swell, so it's better to get past both swells first.
+pub fn hourglasses() -> List<Node> {
+  [
+    Node { size: 1 },
+    Node { size: 8, parent: 0 },
+    Node { size: 1, parent: 1 },
+    Node { size: 20, parent: 2 },
+    Node { size: 8, parent: 0 },
+    Node { size: 1, parent: 4 },
+    Node { size: 20, parent: 5 },
+  ]
+}
+
+// The seed also picks how deep the tree is and how widely its sizes range, so that some trees are
+// full of ties and zeros. The nodes are numbered in no particular order.
+pub fn random_nodes(seed: u64, count: Int) -> List<Node> {
+  var rng = random.new(seed), ids = List.filled_by(count, id => Int(id))
+  rng.shuffle(edit ids)
+  reach = [2, 3, count][rng.below(3)]
+  size_bits = [2, 5, 10][rng.below(3)]
+  scratch_bits = [1, 5, 10][rng.below(3)]
+
+  var nodes = List.filled(count, Node { size: 0 })
+  for at, id in ids {
+    nodes[id] = Node {
+      size: random_amount(edit rng, size_bits),
+      scratch: random_amount(edit rng, scratch_bits),
+      parent: if at == 0 { none } else { ids[at - 1 - rng.below(min(at, reach))] },
+    }
+  }
+
+  nodes
+}
+
+// Picking the magnitude first makes the steep hills and deep valleys that reward interleaving.
+fn random_amount(edit rng: random.Rng, bits: Int) -> Int {
+  magnitude = rng.below(bits + 1)
+  rng.below(1 << magnitude)
+}
