@@ -2,6 +2,7 @@
 
 pub module
 
+import ./src/branches
 import ./src/plan
 import ./src/tree as trees
 
@@ -16,3 +17,12 @@ pub type OrderError = plan.OrderError
 // Returns the plan that runs the nodes in the given order. It fails unless that order runs every
 // node once, after its children.
 pub fn replay(tree: Tree, order: [Int]) -> Plan fails OrderError { plan.replay(tree, order) }
+
+// Returns the plan with the lowest peak among those that finish each branch before starting
+// another, as a recursive evaluator does.
+pub fn best_branch_plan(tree: Tree) -> Plan { replay_own(tree, branches.best_order(tree)) }
+
+// An invalid order from one of our own planners is a bug, and not the caller's failure.
+fn replay_own(tree: Tree, order: [Int]) -> Plan {
+  plan.replay(tree, order) catch e { panic("a planner made an invalid order: {e}") }
+}

@@ -41,3 +41,47 @@ pub fn permutations(count: Int) -> List<List<Int>> {
     List.filled_by(count, at => shorter[..at] + [count - 1] + shorter[at..])
   })
 }
+
+// The peak of a valid order, which is worked out afresh for each step.
+pub fn peak_of(nodes: [Node], order: [Int]) -> Int {
+  var peak = 0
+  for at, node in order {
+    peak = max(peak, held_after(nodes, order[..at]) + nodes[node].size + nodes[node].scratch)
+  }
+
+  peak
+}
+
+fn held_after(nodes: [Node], done: [Int]) -> Int {
+  done.sum(id => if nodes[id].parent is some(parent) and done.has(parent) {
+    0
+  } else {
+    nodes[id].size
+  })
+}
+
+// Whether the steps of every branch are next to each other.
+pub fn is_branch_at_a_time(nodes: [Node], order: [Int]) -> Bool {
+  order.all(top => {
+    in_branch = order.map(node => is_in_branch(nodes, node, top))
+    in_branch.chunks_by(is_in => is_in).count(run => run[0]) == 1
+  })
+}
+
+fn is_in_branch(nodes: [Node], node: Int, top: Int) -> Bool {
+  node == top or (nodes[node].parent is some(parent) and is_in_branch(nodes, parent, top))
+}
+
+// Every order that finishes one branch of `top` at a time.
+pub fn branch_orders(nodes: [Node], top: Int) -> List<List<Int>> {
+  children = children_of(nodes, top)
+  permutations(children.size).flat_map(picks => {
+    var orders: List<List<Int>> = [[top]]
+    for pick in picks {
+      orders =
+        branch_orders(nodes, children[pick]).flat_map(first => orders.map(rest => first + rest))
+    }
+
+    orders
+  })
+}

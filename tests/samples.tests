@@ -43,3 +43,5 @@ fn random_amount(edit rng: random.Rng, bits: Int) -> Int {
   magnitude = rng.below(bits + 1)
   rng.below(1 << magnitude)
 }
+
+pub type SmallCount = Int where 1 <= it <= 8
