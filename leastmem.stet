@@ -3,6 +3,7 @@
 pub module
 
 import ./src/branches
+import ./src/liu
 import ./src/plan
 import ./src/tree as trees
 
@@ -21,6 +22,14 @@ pub fn replay(tree: Tree, order: [Int]) -> Plan fails OrderError { plan.replay(t
 // Returns the plan with the lowest peak among those that finish each branch before starting
 // another, as a recursive evaluator does.
 pub fn best_branch_plan(tree: Tree) -> Plan { replay_own(tree, branches.best_order(tree)) }
+
+// Returns the plan with the lowest peak of all. It interleaves branches only if that lowers the
+// peak, and is otherwise the best branch-at-a-time plan.
+pub fn best_plan(tree: Tree) -> Plan {
+  interleaved = replay_own(tree, liu.best_order(tree))
+  by_branch = best_branch_plan(tree)
+  if interleaved.peak < by_branch.peak { interleaved } else { by_branch }
+}
 
 // An invalid order from one of our own planners is a bug, and not the caller's failure.
 fn replay_own(tree: Tree, order: [Int]) -> Plan {

@@ -85,3 +85,27 @@ pub fn branch_orders(nodes: [Node], top: Int) -> List<List<Int>> {
     orders
   })
 }
+
+// The lowest peak of any valid order. It finds the cheapest way to reach each set of finished
+// nodes, where a set has a bit for each node.
+pub fn least_peak(nodes: [Node]) -> Int {
+  ids = List.filled_by(nodes.size, id => Int(id))
+  children = ids.map(id => children_of(nodes, id))
+  var peaks = Map.of_pairs([(0, 0)])
+  for _ in ids {
+    var larger = Map<Int, Int>()
+    for set, peak_so_far in peaks {
+      done = ids.filter(id => ((set >> id) & 1) == 1)
+      held = held_after(nodes, done)
+      for id in ids.filter(id => not done.has(id) and children[id].all(child => done.has(child))) {
+        peak = max(peak_so_far, held + nodes[id].size + nodes[id].scratch)
+        edit best = larger.get_or_insert(set | (1 << id), peak)
+        best = min(best, peak)
+      }
+    }
+
+    peaks = larger
+  }
+
+  peaks.values()[0]
+}

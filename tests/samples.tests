@@ -26,11 +26,14 @@ pub fn random_nodes(seed: u64, count: Int) -> List<Node> {
   size_bits = [2, 5, 10][rng.below(3)]
   scratch_bits = [1, 5, 10][rng.below(3)]
 
+  // With a slope, results tend to grow toward the root, and scratch space toward the leaves.
+  slope = [0, 2, 20][rng.below(3)]
+
   var nodes = List.filled(count, Node { size: 0 })
   for at, id in ids {
     nodes[id] = Node {
-      size: random_amount(edit rng, size_bits),
-      scratch: random_amount(edit rng, scratch_bits),
+      size: random_amount(edit rng, size_bits) + rng.below(1 + slope * (count - at)),
+      scratch: random_amount(edit rng, scratch_bits) + rng.below(1 + 4 * slope * at),
       parent: if at == 0 { none } else { ids[at - 1 - rng.below(min(at, reach))] },
     }
   }

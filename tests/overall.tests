@@ -1,0 +1,64 @@
+import leastmem { Node, Tree, best_branch_plan, best_plan, replay }
+import ../src/liu
+import ./model
+import ./samples
+
+test "both branches get past their hills before either one grows" {
+  tree = Tree(samples.hourglasses())
+  plan = best_plan(tree)
+  expect plan.order() == [3, 2, 6, 5, 1, 4, 0]
+  expect plan.profile() == [20, 21, 21, 22, 10, 17, 17]
+  expect plan.peak == 22 and best_branch_plan(tree).peak == 29
+}
+
+test "branches aren't interleaved if the peak is elsewhere" {
+  var nodes = samples.hourglasses()
+  nodes[0].scratch = 12
+  expect best_plan(Tree(nodes)).order() == [3, 2, 1, 6, 5, 4, 0]
+  nodes[0].scratch = 11
+  expect best_plan(Tree(nodes)).order() == [3, 2, 6, 5, 1, 4, 0]
+}
+
+test "the largest amounts that a tree allows don't overflow" {
+  unit = Int.max_value() / 59
+  var nodes = samples.hourglasses().map(node => Node { ..node, size: node.size * unit })
+  nodes[6].scratch = Int.max_value() % 59
+  _ = expect_best(nodes)
+
+  expect best_plan(Tree([Node { size: 0, scratch: Int.max_value() }])).peak == Int.max_value()
+  _ = expect_best([Node { size: 0 }, Node { size: Int.max_value(), parent: 0 }])
+  _ = expect_best([Node { size: 1 }, Node { size: 0, scratch: Int.max_value() - 1, parent: 0 }])
+}
+
+// Checks the overall plan against an exhaustive search, and returns whether interleaving paid.
+fn expect_best(nodes: [Node]) -> Bool {
+  tree = Tree(nodes)
+  plan = best_plan(tree)
+  by_branch = best_branch_plan(tree)
+  model.expect_runs_as_reported(nodes, plan)
+  expect plan.peak == model.least_peak(nodes)
+  expect plan.peak < by_branch.peak or plan == by_branch
+
+  // A poor order from Liu's method could otherwise hide behind the branch-at-a-time plan.
+  expect replay(tree, liu.best_order(tree)).peak == plan.peak
+  plan.peak < by_branch.peak
+}
+
+test "no order of a small tree peaks lower" (seed: u64, count: samples.SmallCount) {
+  _ = expect_best(samples.random_nodes(seed, count))
+}
+
+test "no order peaks lower in larger trees, of which many need interleaving" {
+  var interleaved = 0
+  for seed in 0..2000 {
+    interleaved += Int(expect_best(samples.random_nodes(u64(seed), 14)))
+  }
+
+  expect interleaved >= 100
+}
+
+test "the model's search agrees with trying every order" (seed: u64) {
+  nodes = samples.random_nodes(seed, 5)
+  valid = model.permutations(5).filter(order => model.is_valid(nodes, order))
+  expect valid.map(order => model.peak_of(nodes, order)).min() == model.least_peak(nodes)
+}
