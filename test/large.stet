@@ -1,0 +1,73 @@
+// Plans trees of a million nodes, in the shapes that would show up recursion or quadratic work, and
+// prints how long each takes.
+
+import leastmem { Node, Tree, best_branch_plan, best_plan }
+import random
+
+const count = 1_000_000
+
+fn main() {
+  // Two results and a scratch space are the most that a chain ever holds.
+  expect_peaks("chain", tree_of(id => Node { size: 5, scratch: 1, parent: id - 1 }), 11, 11)
+
+  // The root of a star needs every result at once.
+  star = tree_of(id => Node { size: 1, scratch: id * 7919 % count / 2, parent: 0 })
+  expect_peaks("star", star, count - 1, count - 1)
+
+  // Three nodes make a branch that needs 101, shrinks to 1 and ends at 10. One at a time, the
+  // last needs its 101 on top of all the others. Interleaved, it only needs 11 there.
+  branches = (count - 1) / 3
+  hourglasses = tree_of(id => match id % 3 {
+    1 => Node { size: 10, parent: 0 }
+    2 => Node { size: 1, parent: id - 1 }
+    else => Node { size: 100, parent: id - 1 }
+  })
+
+  expect_peaks("hourglasses", hourglasses, 10 * (branches - 1) + 101, 10 * branches + 1)
+
+  // In these two, results grow toward the root and hills shrink, so most segments stay apart.
+  _ = peaks("comb", tree_of(id => Node {
+    size: if id % 2 == 0 { 2 * (count - id) } else { 1 },
+    scratch: 10 * id,
+    parent: (id - 1) / 2 * 2,
+  }))
+
+  _ = peaks("binary", tree_of(id => Node {
+    size: 3.pow(20 - depth(id)),
+    scratch: (depth(id) * count + id * 7919 % count) * 100_000,
+    parent: (id - 1) / 2,
+  }))
+
+  var rng = random.new(1)
+  _ = peaks("random", tree_of(id => Node {
+    size: rng.below(1000),
+    scratch: rng.below(100_000),
+    parent: rng.below(max(id, 1)),
+  }))
+}
+
+// Node 0 is replaced by a root that has no size of its own.
+fn tree_of(node_at: fn(Int) -> Node) -> List<Node> {
+  var nodes = List.filled_by(count, id => node_at(id))
+  nodes[0] = Node { size: 0 }
+  nodes
+}
+
+// A node's depth in a complete binary tree that's numbered breadth first.
+fn depth(id: Int) -> Int { 63 - u64(id + 1).leading_zeros() }
+
+// Returns the branch-at-a-time peak and the overall one.
+fn peaks(shape: Str, take nodes: List<Node>) -> (Int, Int) {
+  start = Clock.monotonic()
+  tree = Tree(nodes)
+  overall = best_plan(tree).peak
+  elapsed = Clock.monotonic() - start
+  by_branch = best_branch_plan(tree).peak
+  Console.print("{shape}: {by_branch} by branch, {overall} overall, in {elapsed.ms()} ms")
+  if overall > by_branch { panic("the overall plan is the worse one") }
+  (by_branch, overall)
+}
+
+fn expect_peaks(shape: Str, take nodes: List<Node>, by_branch: Int, overall: Int) {
+  if peaks(shape, nodes) != (by_branch, overall) { panic("expected {by_branch} and {overall}") }
+}
