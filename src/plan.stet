@@ -1,7 +1,10 @@
 // Replays an order of the nodes. Every plan is made here, so a planner only has to propose an
 // order, and can't report memory that its order doesn't use.
 
-import ./tree { Tree }
+import ./rules {
+  children_of, held_after, held_after_a_step, is_valid_order, is_valid_start, memory_during,
+}
+import ./tree { Node, Tree }
 
 pub data Step {
   // The node to run.
@@ -39,10 +42,41 @@ pub fn Plan.order(self) -> List<Int> { @steps.map(step => step.node) }
 // The memory in use while each step runs.
 pub fn Plan.profile(self) -> List<Int> { @steps.map(step => step.during) }
 
+// Whether a plan runs this order, and says exactly what it frees and how much memory it uses.
+pub spec fn Plan.is_replay_of(self, nodes: [Node], order: [Int]) -> Bool {
+  @steps.size == order.size
+    and (every at, step in @steps { step.is_replay_of(nodes, order, at) and step.during <= @peak })
+    and any step in @steps { step.during == @peak }
+}
+
+pub spec fn Step.is_replay_of(self, nodes: [Node], order: [Int], at: Int) -> Bool {
+  0 <= at < order.size
+    and @node == order[at]
+    and @frees == children_of(nodes, @node)
+    and @during == memory_during(nodes, order, at)
+    and @after == held_after(nodes, order[..at + 1])
+}
+
 pub fn replay(tree: Tree, order: [Int]) -> Plan fails OrderError {
+  claim succeeds == is_valid_order(tree.nodes, order)
+  claim if succeeds { result.is_replay_of(tree.nodes, order) }
+
   check_order(tree, order)
   var steps = List<Step>(), held = 0, peak = 0
-  for node in order {
+  for at, node in order {
+    invariant held == held_after(tree.nodes, order[..at]) and held >= 0
+    invariant steps.size == at
+    invariant every i, step in steps {
+      step.is_replay_of(tree.nodes, order, i) and step.during <= peak
+    }
+
+    invariant if at == 0 {
+      peak == 0
+    } else {
+      any step in steps { step.during == peak }
+    }
+
+    proof held_after_a_step(tree.nodes, order, at)
     during = held + tree.nodes[node].size + tree.nodes[node].scratch
     held += tree.nodes[node].size - tree.input_size(node)
     peak = max(peak, during)
@@ -53,8 +87,14 @@ pub fn replay(tree: Tree, order: [Int]) -> Plan fails OrderError {
 }
 
 fn check_order(tree: Tree, order: [Int]) fails OrderError {
+  claim succeeds == is_valid_order(tree.nodes, order)
+
   var has_run = List.filled(tree.nodes.size, false)
-  for node in order {
+  for at, node in order {
+    invariant has_run.size == tree.nodes.size
+    invariant every id in 0..has_run.size { has_run[id] == order[..at].has(id) }
+    invariant is_valid_start(tree.nodes, order[..at])
+
     if not 0 <= node < has_run.size { fail :unknown_node(node) }
     if has_run[node] { fail :repeated(node) }
     for child in tree.children[node] {

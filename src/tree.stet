@@ -1,5 +1,7 @@
 // The computation that's to be planned, checked once so that the planners can't fail.
 
+import ./rules { children_of, size_of_children }
+
 // An amount of memory, in whatever unit the caller chooses.
 pub type Amount = Int where it >= 0
 
@@ -40,9 +42,17 @@ pub type Tree {
   // Every node, each one after its parent. Walking this, and not recursing, allows any depth.
   pub readonly top_down: List<Int>,
 }
+  claim 0 <= @root < @nodes.size and @children.size == @nodes.size
+  claim every id, node in @nodes { (node.parent is none) == (id == @root) }
+  claim every node in @nodes {
+    if node.parent is some(parent) { 0 <= parent < @nodes.size }
+  }
+  claim every id in 0..@nodes.size { @children[id] == children_of(@nodes, id) }
 
 // Checks that the nodes, which may come in any order, form one tree.
 pub fn Tree.new(take nodes: List<Node>) -> Tree fails TreeError {
+  claim if succeeds { result.nodes == old nodes }
+
   if nodes.is_empty() { fail :empty }
   children = list_children(nodes)
   root = find_root(nodes)
@@ -53,11 +63,28 @@ pub fn Tree.new(take nodes: List<Node>) -> Tree fails TreeError {
 }
 
 // The memory that a node's children's results take together.
-pub fn Tree.input_size(self, node: Int) -> Int { @children[node].sum(child => @nodes[child].size) }
+pub fn Tree.input_size(self, node: Int) -> Int {
+  claim result == size_of_children(@nodes, node)
+
+  @children[node].sum(child => @nodes[child].size)
+}
 
 fn list_children(nodes: [Node]) -> List<List<Int>> fails TreeError {
+  claim if succeeds {
+    result.size == nodes.size
+      and (every id in 0..nodes.size { result[id] == children_of(nodes, id) })
+      and every node in nodes {
+        if node.parent is some(parent) { 0 <= parent < nodes.size }
+      }
+  }
+
   var children = List.filled(nodes.size, List<Int>())
   for id, node in nodes {
+    invariant children.size == nodes.size
+    invariant every other in 0..nodes.size {
+      children[other] == range_list(0, id).filter(child => nodes[child].parent == other)
+    }
+
     parent = node.parent else continue
     if not 0 <= parent < nodes.size { fail :unknown_parent(id, parent) }
     children[parent].push(id)

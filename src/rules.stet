@@ -1,0 +1,79 @@
+// The spec's rules, as terms for claims to use. They speak only of the nodes that the caller gave,
+// and share no code with what they judge. None of this is compiled.
+
+import ./tree { Node }
+
+pub spec fn children_of(nodes: [Node], node: Int) -> [Int] {
+  range_list(0, nodes.size).filter(id => nodes[id].parent == node)
+}
+
+// A node can run if it hasn't yet, and all its children have.
+pub spec fn can_run(nodes: [Node], done: [Int], node: Int) -> Bool {
+  0 <= node < nodes.size and not done.has(node) and every id in 0..nodes.size {
+    if nodes[id].parent == node { done.has(id) }
+  }
+}
+
+pub spec fn is_valid_start(nodes: [Node], order: [Int]) -> Bool {
+  every at in 0..order.size { can_run(nodes, order[..at], order[at]) }
+}
+
+// Every node runs once, after its children.
+pub spec fn is_valid_order(nodes: [Node], order: [Int]) -> Bool {
+  is_valid_start(nodes, order) and every id in 0..nodes.size { order.has(id) }
+}
+
+// A result is held from when its node runs until its parent finishes.
+pub spec fn is_held(nodes: [Node], done: [Int], node: Int) -> Bool {
+  0 <= node < nodes.size
+    and done.has(node)
+    and not (nodes[node].parent is some(parent) and done.has(parent))
+}
+
+pub spec fn held_after(nodes: [Node], done: [Int]) -> Int {
+  range_list(0, nodes.size).sum(id => if is_held(nodes, done, id) { nodes[id].size } else { 0 })
+}
+
+// The memory in use while the step at a position runs.
+pub spec fn memory_during(nodes: [Node], order: [Int], at: Int) -> Int {
+  id = order.get(at) else return 0
+  node = nodes.get(id) else return 0
+  held_after(nodes, order[..at]) + node.size + node.scratch
+}
+
+pub spec fn size_of_children(nodes: [Node], node: Int) -> Int {
+  range_list(0, nodes.size).sum(id => if nodes[id].parent == node { nodes[id].size } else { 0 })
+}
+
+// Running a node starts holding its result, stops holding its children's, and changes no other.
+pub proof fn what_a_step_holds(nodes: [Node], order: [Int], at: Int) {
+  require is_valid_start(nodes, order), 0 <= at < order.size
+  claim not is_held(nodes, order[..at], order[at]) and is_held(nodes, order[..at + 1], order[at])
+  claim every id in 0..nodes.size {
+    if nodes[id].parent == order[at] {
+      is_held(nodes, order[..at], id) and not is_held(nodes, order[..at + 1], id)
+    } else {
+      id == order[at] or is_held(nodes, order[..at + 1], id) == is_held(nodes, order[..at], id)
+    }
+  }
+
+  prove can_run(nodes, order[..at], order[at])
+  prove every earlier in 0..at { nodes[order[at]].parent != order[earlier] } by {
+    prove can_run(nodes, order[..earlier], order[earlier])
+  }
+}
+
+pub proof fn held_after_a_step(nodes: [Node], order: [Int], at: Int) {
+  require is_valid_start(nodes, order), 0 <= at < order.size
+  claim held_after(nodes, order[..at + 1])
+    == held_after(nodes, order[..at]) + nodes[order[at]].size - size_of_children(nodes, order[at])
+
+  what_a_step_holds(nodes, order, at)
+  sum_differs_at(
+    range_list(0, nodes.size),
+    order[at],
+    id => if is_held(nodes, order[..at + 1], id) { nodes[id].size } else { 0 },
+    id => (if is_held(nodes, order[..at], id) { nodes[id].size } else { 0 })
+      - (if nodes[id].parent == order[at] { nodes[id].size } else { 0 }),
+  )
+}
