@@ -41,6 +41,15 @@ pub spec fn memory_during(nodes: [Node], order: [Int], at: Int) -> Int {
   held_after(nodes, order[..at]) + node.size + node.scratch
 }
 
+// Whether every valid order has a step that needs at least this much memory.
+pub spec fn is_lower_bound(nodes: [Node], bound: Int) -> Bool {
+  every order: List<Int> {
+    if is_valid_order(nodes, order) {
+      any at in 0..order.size { memory_during(nodes, order, at) >= bound }
+    }
+  }
+}
+
 pub spec fn size_of_children(nodes: [Node], node: Int) -> Int {
   range_list(0, nodes.size).sum(id => if nodes[id].parent == node { nodes[id].size } else { 0 })
 }
