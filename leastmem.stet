@@ -2,9 +2,11 @@
 
 pub module
 
+import ./src/bound
 import ./src/branches
 import ./src/liu
 import ./src/plan
+import ./src/rules { is_lower_bound, is_valid_order }
 import ./src/tree as trees
 
 pub type Amount = trees.Amount
@@ -17,21 +19,43 @@ pub type OrderError = plan.OrderError
 
 // Returns the plan that runs the nodes in the given order. It fails unless that order runs every
 // node once, after its children.
-pub fn replay(tree: Tree, order: [Int]) -> Plan fails OrderError { plan.replay(tree, order) }
+pub fn replay(tree: Tree, order: [Int]) -> Plan fails OrderError {
+  claim succeeds == is_valid_order(tree.nodes, order)
+  claim if succeeds { result.is_replay_of(tree.nodes, order) }
+
+  plan.replay(tree, order)
+}
 
 // Returns the plan with the lowest peak among those that finish each branch before starting
 // another, as a recursive evaluator does.
-pub fn best_branch_plan(tree: Tree) -> Plan { replay_own(tree, branches.best_order(tree)) }
+pub fn best_branch_plan(tree: Tree) -> Plan {
+  claim result.is_sound(tree.nodes)
+
+  replay_own(tree, branches.best_order(tree))
+}
 
 // Returns the plan with the lowest peak of all. It interleaves branches only if that lowers the
 // peak, and is otherwise the best branch-at-a-time plan.
 pub fn best_plan(tree: Tree) -> Plan {
-  interleaved = replay_own(tree, liu.best_order(tree))
+  claim result.is_sound(tree.nodes)
+  claim is_lower_bound(tree.nodes, result.peak)
+  claim result == best_branch_plan(tree) or result.peak < best_branch_plan(tree).peak
+
+  proposal = liu.propose(tree)
+  interleaved = replay_own(tree, proposal.order)
+  if interleaved.peak != bound.lower_bound(tree, proposal.order, proposal.is_bottleneck) {
+    panic("Liu's method made a plan that doesn't meet its lower bound")
+  }
+
   by_branch = best_branch_plan(tree)
   if interleaved.peak < by_branch.peak { interleaved } else { by_branch }
 }
 
 // An invalid order from one of our own planners is a bug, and not the caller's failure.
 fn replay_own(tree: Tree, order: [Int]) -> Plan {
-  plan.replay(tree, order) catch e { panic("a planner made an invalid order: {e}") }
+  claim is_valid_order(tree.nodes, order) and result.is_sound(tree.nodes)
+
+  replayed = plan.replay(tree, order) catch e { panic("a planner made an invalid order: {e}") }
+  prove replayed.steps.map(step => step.node) == order
+  replayed
 }

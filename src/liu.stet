@@ -22,9 +22,20 @@ type Segment {
   drop: Int,
 }
 
-pub fn best_order(tree: Tree) -> List<Int> {
+// What's remembered of the segment that a node ended, even once it's been joined to a later one.
+type Summit {
+  drop: Int = 0,
+  // If its hill came from an earlier segment, and not the node's own step, that segment's drop.
+  source_drop: Int? = none,
+}
+
+// An order, and the nodes that show that none is better. See bound.stet.
+pub data Proposal { order: List<Int>, is_bottleneck: List<Bool> }
+
+pub fn propose(tree: Tree) -> Proposal {
   var next: List<Int?> = List.filled(tree.nodes.size, none)
   var segments = List.filled_by(tree.nodes.size, _ => Heap<Segment>())
+  var summits = List.filled(tree.nodes.size, Summit {})
   for node in reverse tree.top_down {
     var earlier = Heap<Segment>()
     for child in tree.children[node] { merge(edit earlier, replace(edit segments[child], Heap())) }
@@ -32,17 +43,37 @@ pub fn best_order(tree: Tree) -> List<Int> {
     // The root has no other branch to make way for, so it joins everything into one segment.
     var ending = single_step(tree, node)
     while earlier.peek() is some(previous) and (node == tree.root or hides(ending, previous)) {
+      if is_lower(ending, previous) { summits[node].source_drop = previous.drop }
       next[previous.last] = ending.first
       ending = joined(previous, ending)
       earlier.pop(runs_later)
     }
 
+    summits[node].drop = ending.drop
     earlier.push(ending, runs_later)
     segments[node] = earlier
   }
 
   whole = segments[tree.root].peek() else panic("the root ends a segment")
-  follow(next, whole.first)
+  Proposal { order: follow(next, whole.first), is_bottleneck: find_bottlenecks(tree, summits) }
+}
+
+// Traces the root's hill back to the steps that cause it. A hill that came from a segment stands on
+// the valleys of all those that drop at least as far, so each of those is traced in turn.
+fn find_bottlenecks(tree: Tree, summits: [Summit]) -> List<Bool> {
+  var is_bottleneck = List.filled(tree.nodes.size, false)
+  var stack: List<(Int, Int)> = [(tree.root, 0)]
+  while stack.pop() is some((node, least_drop)) {
+    summit = summits[node]
+    drop_below: Int? = if summit.drop >= least_drop { summit.source_drop } else { least_drop }
+    if drop_below is some(drop) {
+      for child in tree.children[node] { stack.push((child, drop)) }
+    } else {
+      is_bottleneck[node] = true
+    }
+  }
+
+  is_bottleneck
 }
 
 fn follow(next: [Int?], first: Int) -> List<Int> {
@@ -64,7 +95,12 @@ fn single_step(tree: Tree, node: Int) -> Segment {
 // Whether a segment leaves no reason to pause before it: it ends no higher than the previous one's
 // valley, or climbs at least as high as the previous one's hill.
 fn hides(segment: Segment, previous: Segment) -> Bool {
-  segment.growth <= 0 or segment.growth + segment.drop >= previous.drop
+  segment.growth <= 0 or not is_lower(segment, previous)
+}
+
+// Whether a segment's hill is lower than that of the one just before it.
+fn is_lower(segment: Segment, previous: Segment) -> Bool {
+  segment.growth + segment.drop < previous.drop
 }
 
 fn joined(earlier: Segment, later: Segment) -> Segment {

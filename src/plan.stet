@@ -42,6 +42,12 @@ pub fn Plan.order(self) -> List<Int> { @steps.map(step => step.node) }
 // The memory in use while each step runs.
 pub fn Plan.profile(self) -> List<Int> { @steps.map(step => step.during) }
 
+// Whether a plan's own order is valid, and the rest of the plan is just what replaying it gives.
+pub spec fn Plan.is_sound(self, nodes: [Node]) -> Bool {
+  order = @steps.map(step => step.node)
+  is_valid_order(nodes, order) and @is_replay_of(nodes, order)
+}
+
 // Whether a plan runs this order, and says exactly what it frees and how much memory it uses.
 pub spec fn Plan.is_replay_of(self, nodes: [Node], order: [Int]) -> Bool {
   @steps.size == order.size

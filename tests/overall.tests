@@ -40,7 +40,7 @@ fn expect_best(nodes: [Node]) -> Bool {
   expect plan.peak < by_branch.peak or plan == by_branch
 
   // A poor order from Liu's method could otherwise hide behind the branch-at-a-time plan.
-  expect replay(tree, liu.best_order(tree)).peak == plan.peak
+  expect replay(tree, liu.propose(tree).order).peak == plan.peak
   plan.peak < by_branch.peak
 }
 
@@ -61,4 +61,10 @@ test "the model's search agrees with trying every order" (seed: u64) {
   nodes = samples.random_nodes(seed, 5)
   valid = model.permutations(5).filter(order => model.is_valid(nodes, order))
   expect valid.map(order => model.peak_of(nodes, order)).min() == model.least_peak(nodes)
+}
+
+// These are too large to search, so this relies on best_plan's own check against its lower bound.
+test "the bottlenecks of a large tree show that its plan is best" (seed: u64, extra: u8) {
+  nodes = samples.random_nodes(seed, 50 + Int(extra))
+  model.expect_runs_as_reported(nodes, best_plan(Tree(nodes)))
 }
