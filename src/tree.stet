@@ -40,7 +40,7 @@ pub type Tree {
   // Each node's children, in the order of their numbers.
   pub readonly children: List<List<Int>>,
   // Every node, each one after its parent. Walking this, and not recursing, allows any depth.
-  pub readonly top_down: List<Int>,
+  internal readonly top_down: List<Int>,
 }
   claim 0 <= @root < @nodes.size and @children.size == @nodes.size
   claim every id, node in @nodes { (node.parent is none) == (id == @root) }
@@ -63,7 +63,7 @@ pub fn Tree.new(take nodes: List<Node>) -> Tree fails TreeError {
 }
 
 // The memory that a node's children's results take together.
-pub fn Tree.input_size(self, node: Int) -> Int {
+internal fn Tree.input_size(self, node: Int) -> Int {
   claim result == size_of_children(@nodes, node)
 
   @children[node].sum(child => @nodes[child].size)
