@@ -55,7 +55,5 @@ pub fn best_plan(tree: Tree) -> Plan {
 fn replay_own(tree: Tree, order: [Int]) -> Plan {
   claim is_valid_order(tree.nodes, order) and result.is_sound(tree.nodes)
 
-  replayed = plan.replay(tree, order) catch e { panic("a planner made an invalid order: {e}") }
-  prove replayed.steps.map(step => step.node) == order
-  replayed
+  plan.replay(tree, order) catch e { panic("a planner made an invalid order: {e}") }
 }

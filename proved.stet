@@ -2,7 +2,6 @@
 // proofs, and the package's users can't import it.
 
 import ./leastmem { Plan, Tree, best_plan, replay }
-import ./src/rules { can_run, children_of }
 
 // No caller can find an order of their own that needs less memory.
 pub proof fn no_replay_peaks_lower(tree: Tree, order: List<Int>) {
@@ -17,18 +16,12 @@ pub proof fn inputs_are_there(tree: Tree, plan: Plan, at: Int, child: Int) {
   require tree.nodes[child].parent == plan.steps[at].node
   claim any step in plan.steps[..at] { step.node == child }
   claim every step in plan.steps[..at] { not step.frees.has(child) }
-
-  spec order = plan.steps.map(step => step.node)
-  prove can_run(tree.nodes, order[..at], order[at])
 }
 
 // No result is freed twice.
 pub proof fn nothing_is_freed_twice(tree: Tree, plan: Plan, earlier: Int, later: Int) {
   require plan.is_sound(tree.nodes), 0 <= earlier < later < plan.steps.size
   claim every id in plan.steps[earlier].frees { not plan.steps[later].frees.has(id) }
-
-  spec order = plan.steps.map(step => step.node)
-  prove can_run(tree.nodes, order[..later], order[later])
 }
 
 // No result is left behind but the answer, which is never freed.
@@ -36,14 +29,10 @@ pub proof fn only_the_answer_is_kept(tree: Tree, plan: Plan, id: Int) {
   require plan.is_sound(tree.nodes), 0 <= id < tree.nodes.size
   claim (any step in plan.steps { step.frees.has(id) }) == (id != tree.root)
 
+  // Its parent runs at some point, and that step frees it.
   spec order = plan.steps.map(step => step.node)
   if tree.nodes[id].parent is some(parent) {
     prove order.has(parent)
-    if order.find(parent) is some(at) {
-      prove plan.steps[at].is_replay_of(tree.nodes, order, at)
-      prove range_list(0, tree.nodes.size)[id] == id
-      prove children_of(tree.nodes, parent).has(id)
-      prove plan.steps[at].frees.has(id)
-    }
+    if order.find(parent) is some(at) { prove range_list(0, tree.nodes.size)[id] == id }
   }
 }

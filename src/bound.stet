@@ -23,7 +23,7 @@ pub fn lower_bound(tree: Tree, order: [Int], is_bottleneck: [Bool]) -> Int {
 
   var floors: List<Floor?> = List.filled(tree.nodes.size, none)
   for at, node in order {
-    invariant floors.size == tree.nodes.size
+    // Each floor so far follows from its node's own step, or from its children's floors.
     invariant every id in order[..at] { is_justified(tree.nodes, floors, id, floors[id]) }
 
     floor = if is_bottleneck[node] {
@@ -32,7 +32,6 @@ pub fn lower_bound(tree: Tree, order: [Int], is_bottleneck: [Bool]) -> Int {
       inherited_floor(tree, floors, node)
     }
 
-    prove is_justified(tree.nodes, floors, node, floor)
     proof floor_is_added(tree.nodes, order, at, floors, floor)
     floors[node] = floor
   }

@@ -72,6 +72,8 @@ pub fn replay(tree: Tree, order: [Int]) -> Plan fails OrderError {
   for at, node in order {
     invariant held == held_after(tree.nodes, order[..at]) and held >= 0
     invariant steps.size == at
+
+    // The steps so far are right, and the peak is the highest of them.
     invariant every i, step in steps {
       step.is_replay_of(tree.nodes, order, i) and step.during <= peak
     }
@@ -97,7 +99,6 @@ fn check_order(tree: Tree, order: [Int]) fails OrderError {
 
   var has_run = List.filled(tree.nodes.size, false)
   for at, node in order {
-    invariant has_run.size == tree.nodes.size
     invariant every id in 0..has_run.size { has_run[id] == order[..at].has(id) }
     invariant is_valid_start(tree.nodes, order[..at])
 

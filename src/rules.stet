@@ -65,11 +65,6 @@ pub proof fn what_a_step_holds(nodes: [Node], order: [Int], at: Int) {
       id == order[at] or is_held(nodes, order[..at + 1], id) == is_held(nodes, order[..at], id)
     }
   }
-
-  prove can_run(nodes, order[..at], order[at])
-  prove every earlier in 0..at { nodes[order[at]].parent != order[earlier] } by {
-    prove can_run(nodes, order[..earlier], order[earlier])
-  }
 }
 
 pub proof fn held_after_a_step(nodes: [Node], order: [Int], at: Int) {

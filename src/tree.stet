@@ -80,7 +80,6 @@ fn list_children(nodes: [Node]) -> List<List<Int>> fails TreeError {
 
   var children = List.filled(nodes.size, List<Int>())
   for id, node in nodes {
-    invariant children.size == nodes.size
     invariant every other in 0..nodes.size {
       children[other] == range_list(0, id).filter(child => nodes[child].parent == other)
     }

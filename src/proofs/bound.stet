@@ -62,10 +62,6 @@ proof fn floor_is_added(nodes: [Node], order: [Int], at: Int, floors: [Floor?], 
   claim every id in order[..at + 1] { is_justified(nodes, changed, id, changed[id]) }
 
   what_a_step_holds(nodes, order, at)
-  prove every id in order[..at + 1] { is_justified(nodes, changed, id, changed[id]) } by {
-    prove nodes[order[at]].parent != id
-    prove valleys_of_children(nodes, changed, id) == valleys_of_children(nodes, floors, id)
-  }
 }
 
 // Whether, after some steps, any held branch's hill would reach the bound on top of the other held
@@ -103,9 +99,10 @@ proof fn a_step_reaches(
     if is_own(nodes, node, floor) {
       held_after_a_step(nodes, order, at)
       valleys_are_below(nodes, floors, order[..count], node)
+
+      // The step needs the node's hill, on top of results that are at least their valleys.
       prove memory_during(nodes, order, at) >= bound
     } else {
-      prove any_hill_reaches(nodes, floors, order[..at], bound)
       if range_list(0, nodes.size)
             .first_where(id => nodes[id].parent == node and floors[id] is not none)
           is some(child) {
@@ -113,8 +110,6 @@ proof fn a_step_reaches(
       }
     }
   } else {
-    prove valleys_of_children(nodes, floors, node) == 0
-    prove any_hill_reaches(nodes, floors, order[..at], bound)
     a_step_reaches(nodes, floors, order, at, held, bound)
   }
 }
@@ -142,10 +137,6 @@ proof fn valleys_are_below(nodes: [Node], floors: [Floor?], done: [Int], node: I
   claim valleys_held(nodes, floors, done) - valley_of(floors, node)
     <= held_after(nodes, done) - nodes[node].size
 
-  prove every id in 0..nodes.size { valley_of(floors, id) <= nodes[id].size } by {
-    prove is_justified(nodes, floors, id, floors[id])
-  }
-
   sum_differs_at(
     range_list(0, nodes.size),
     node,
@@ -165,10 +156,9 @@ proof fn root_hill_is_reached(tree: Tree, floors: [Floor?], order: [Int]) {
   }
 
   if floors[tree.root] is some(floor) {
+    // At the end only the root is held, so the bound to start from is its hill.
     prove every id in 0..tree.nodes.size { is_held(tree.nodes, order, id) == (id == tree.root) }
     a_step_reaches(tree.nodes, floors, order, order.size, tree.root, floor.hill)
-  } else {
-    prove memory_during(tree.nodes, order, 0) >= 0
   }
 }
 
