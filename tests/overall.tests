@@ -68,3 +68,30 @@ test "the bottlenecks of a large tree show that its plan is best" (seed: u64, ex
   nodes = samples.random_nodes(seed, 50 + Int(extra))
   model.expect_runs_as_reported(nodes, best_plan(Tree(nodes)))
 }
+
+test "ties and zeros: every shape of five nodes, with every choice of three sizes" {
+  set_time_limit(120s)
+  for shape in 0..24 {
+    parents: List<Int?> = [none, 0, shape % 2, shape / 2 % 3, shape / 6]
+    for sizes in 0..3.pow(5) {
+      for leaf_scratch in [0, 3] {
+        _ = expect_best(List.filled_by(5, id => Node {
+          size: sizes / 3.pow(id) % 3,
+          scratch: if parents.has(id) { 0 } else { leaf_scratch },
+          parent: parents[id],
+        }))
+      }
+    }
+  }
+}
+
+test "any tree can be scaled up to the limit" (seed: u64, count: samples.SmallCount) {
+  nodes = samples.random_nodes(seed, count)
+  total = nodes.sum(node => node.size) + (nodes.map(node => node.scratch).max() else 0)
+  unit = Int.max_value() / max(total, 1)
+  _ = expect_best(nodes.map(node => Node {
+    ..node,
+    size: node.size * unit,
+    scratch: node.scratch * unit,
+  }))
+}
