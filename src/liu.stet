@@ -2,8 +2,8 @@
 //
 // A branch's best order is cut into segments, each of which climbs a hill and ends in a valley. It
 // only pays to leave a branch in a valley, and several branches' segments are best run in order of
-// their drop from hill to valley, largest first. Within a branch the drops strictly decrease, so
-// that order keeps children before their parents.
+// their drop from hill to valley, largest first. A segment always drops less than those that it
+// depends on, so that order keeps children before their parents.
 //
 // Liu rebuilds the list of segments at each node, which takes quadratic time. But a node only
 // changes the end of the list, so here the segments wait in a heap with the last one on top.
