@@ -22,6 +22,7 @@ pub type OrderError = plan.OrderError
 pub fn replay(tree: Tree, order: [Int]) -> Plan fails OrderError {
   claim succeeds == is_valid_order(tree.nodes, order)
   claim if succeeds { result.is_replay_of(tree.nodes, order) }
+  claim if fails OrderError(error) { plan.is_first_fault(tree.nodes, order, error) }
 
   plan.replay(tree, order)
 }

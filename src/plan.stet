@@ -63,9 +63,36 @@ pub spec fn Step.is_replay_of(self, nodes: [Node], order: [Int], at: Int) -> Boo
     and @after == held_after(nodes, order[..at + 1])
 }
 
+// Whether an error names an order's first fault. Of several children that haven't run, or several
+// nodes that never do, it has to name the one with the lowest number.
+pub spec fn is_first_fault(nodes: [Node], order: [Int], error: OrderError) -> Bool {
+  if error is :missing(node) {
+    return is_valid_start(nodes, order)
+      and 0 <= node < nodes.size
+      and not order.has(node)
+      and every id in 0..node { order.has(id) }
+  }
+
+  any at in 0..order.size {
+    is_valid_start(nodes, order[..at]) and is_fault(nodes, order[..at], order[at], error)
+  }
+}
+
+// Whether an error says why a node can't run next.
+spec fn is_fault(nodes: [Node], done: [Int], next: Int, error: OrderError) -> Bool {
+  match error {
+    :unknown_node(node) => node == next and not 0 <= node < nodes.size
+    :repeated(node) => node == next and done.has(node)
+    :before_child(node, child) =>
+      node == next and children_of(nodes, node).first_where(id => not done.has(id)) == child
+    :missing(_) => false
+  }
+}
+
 pub fn replay(tree: Tree, order: [Int]) -> Plan fails OrderError {
   claim succeeds == is_valid_order(tree.nodes, order)
   claim if succeeds { result.is_replay_of(tree.nodes, order) }
+  claim if fails OrderError(error) { is_first_fault(tree.nodes, order, error) }
 
   check_order(tree, order)
   var steps = List<Step>(), held = 0, peak = 0
@@ -96,6 +123,7 @@ pub fn replay(tree: Tree, order: [Int]) -> Plan fails OrderError {
 
 fn check_order(tree: Tree, order: [Int]) fails OrderError {
   claim succeeds == is_valid_order(tree.nodes, order)
+  claim if fails OrderError(error) { is_first_fault(tree.nodes, order, error) }
 
   var has_run = List.filled(tree.nodes.size, false)
   for at, node in order {

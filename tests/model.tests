@@ -1,6 +1,6 @@
 // Slow, plain versions of the rules, written from the spec. They call none of the package's code.
 
-import leastmem { Node, Plan }
+import leastmem { Node, OrderError, Plan }
 
 pub fn children_of(nodes: [Node], node: Int) -> List<Int> {
   List.filled_by(nodes.size, id => id).filter(id => nodes[id].parent == node)
@@ -14,6 +14,25 @@ pub fn is_valid(nodes: [Node], order: [Int]) -> Bool {
   }
 
   true
+}
+
+// Lists everything that's wrong with an order, step by step and then by number, and picks the
+// first.
+pub fn first_fault(nodes: [Node], order: [Int]) -> OrderError? {
+  var faults = List<OrderError>()
+  for at, node in order {
+    if node < 0 or node >= nodes.size { faults.push(:unknown_node(node)) }
+    if order[..at].has(node) { faults.push(:repeated(node)) }
+    for child in children_of(nodes, node) {
+      if not order[..at].has(child) { faults.push(:before_child(node, child)) }
+    }
+  }
+
+  for node in 0..nodes.size {
+    if not order.has(node) { faults.push(:missing(node)) }
+  }
+
+  faults.first()
 }
 
 // Carries out a plan as a caller would, freeing just what it says to, and checks all its numbers.

@@ -1,4 +1,5 @@
-import leastmem { Node, OrderError, Step, Tree, replay }
+import leastmem { Node, OrderError, Step, Tree, best_plan, replay }
+import random
 import ./model
 import ./samples
 
@@ -30,6 +31,40 @@ test "a bad order is refused for its first fault" {
   expect replay(tree, [3, 2, 1, 0, 9]) fails :before_child(0, 4)
   expect replay(tree, [3, 2, 1, 6, 5, 4]) fails :missing(0)
   expect replay(tree, []) fails :missing(0)
+}
+
+fn expect_first_fault(tree: Tree, order: [Int]) {
+  _ = replay(tree, order) catch fault {
+    expect model.first_fault(tree.nodes, order) == fault
+    return
+  }
+
+  expect model.first_fault(tree.nodes, order) is none
+}
+
+test "every list of up to five numbers, from -1 to 4, is refused for its first fault" (seed: u64) {
+  tree = Tree(samples.random_nodes(seed, 4))
+  for size in 0..=5 {
+    for code in 0..6.pow(size) {
+      expect_first_fault(tree, List.filled_by(size, at => code / 6.pow(at) % 6 - 1))
+    }
+  }
+}
+
+test "a long order with several faults is refused for the first" (seed: u64) {
+  tree = Tree(samples.random_nodes(seed, 40))
+  var rng = random.new(seed), order = best_plan(tree).order()
+  for _ in 0..6 {
+    at = rng.below(order.size)
+    match rng.below(4) {
+      0 => _ = order.remove(at)
+      1 => order.swap(at, rng.below(order.size))
+      2 => order.insert(at, rng.below(40))
+      else => order.insert(at, [Int.min_value(), -1, 40, Int.max_value()][rng.below(4)])
+    }
+
+    expect_first_fault(tree, order)
+  }
 }
 
 test "just the valid orders are replayed, and each runs as reported" (seed: u64) {
