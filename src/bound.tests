@@ -3,7 +3,7 @@ import ../tests/samples
 
 fn bound_for(nodes: [Node], bottlenecks: [Int]) -> Int {
   tree = Tree(copy nodes)
-  lower_bound(tree, tree.top_down.reversed(), List.filled_by(nodes.size, id => bottlenecks.has(id)))
+  lower_bound(tree, tree.bottom_up, List.filled_by(nodes.size, id => bottlenecks.has(id)))
 }
 
 test "the last bottleneck runs on top of the least that the others leave behind" {

@@ -4,7 +4,7 @@ import ./tree { Tree }
 
 pub fn best_order(tree: Tree) -> List<Int> {
   var children = copy tree.children, peaks = List.filled(tree.nodes.size, 0)
-  for node in reverse tree.top_down {
+  for node in tree.bottom_up {
     // Each finished branch's result is held during all the later ones. So the branch that gives
     // back the most between its peak and its end goes first, while the least is held.
     children[node].sort_by(child => tree.nodes[child].size - peaks[child])

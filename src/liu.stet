@@ -36,7 +36,7 @@ pub fn propose(tree: Tree) -> Proposal {
   var next: List<Int?> = List.filled(tree.nodes.size, none)
   var segments = List.filled_by(tree.nodes.size, _ => Heap<Segment>())
   var summits = List.filled(tree.nodes.size, Summit {})
-  for node in reverse tree.top_down {
+  for node in tree.bottom_up {
     var earlier = Heap<Segment>()
     for child in tree.children[node] { merge(edit earlier, replace(edit segments[child], Heap())) }
 

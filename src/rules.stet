@@ -7,6 +7,13 @@ pub spec fn children_of(nodes: [Node], node: Int) -> [Int] {
   range_list(0, nodes.size).filter(id => nodes[id].parent == node)
 }
 
+// Whether all the results together, with any one scratch space, fit in an Int.
+pub spec fn total_fits(nodes: [Node]) -> Bool {
+  every node in nodes {
+    nodes.sum(each => each.size) + node.scratch <= Int.max_value()
+  }
+}
+
 // A node can run if it hasn't yet, and all its children have.
 pub spec fn can_run(nodes: [Node], done: [Int], node: Int) -> Bool {
   0 <= node < nodes.size and not done.has(node) and every id in 0..nodes.size {
@@ -52,6 +59,19 @@ pub spec fn is_lower_bound(nodes: [Node], bound: Int) -> Bool {
 
 pub spec fn size_of_children(nodes: [Node], node: Int) -> Int {
   range_list(0, nodes.size).sum(id => if nodes[id].parent == node { nodes[id].size } else { 0 })
+}
+
+// A node's list of children has just its children, in the order of their numbers.
+pub proof fn children_are_listed(nodes: [Node], node: Int) {
+  spec children = children_of(nodes, node)
+  claim every id in children { 0 <= id < nodes.size and nodes[id].parent == node }
+  claim every id in 0..nodes.size {
+    if nodes[id].parent == node { children.has(id) }
+  }
+
+  claim every j in 0..children.size {
+    every i in 0..j { children[i] < children[j] }
+  }
 }
 
 // Running a node starts holding its result, stops holding its children's, and changes no other.

@@ -1,6 +1,8 @@
 // The computation that's to be planned, checked once so that the planners can't fail.
 
-import ./rules { children_of, size_of_children }
+part proofs/tree
+
+import ./rules { children_are_listed, children_of, is_valid_order, size_of_children, total_fits }
 
 // An amount of memory, in whatever unit the caller chooses.
 pub type Amount = Int where it >= 0
@@ -39,8 +41,8 @@ pub type Tree {
   pub readonly root: Int,
   // Each node's children, in the order of their numbers.
   pub readonly children: List<List<Int>>,
-  // Every node, each one after its parent. Walking this, and not recursing, allows any depth.
-  internal readonly top_down: List<Int>,
+  // Every node, each one before its parent. Walking this, and not recursing, allows any depth.
+  internal readonly bottom_up: List<Int>,
 }
   claim 0 <= @root < @nodes.size and @children.size == @nodes.size
   claim every id, node in @nodes { (node.parent is none) == (id == @root) }
@@ -48,6 +50,9 @@ pub type Tree {
     if node.parent is some(parent) { 0 <= parent < @nodes.size }
   }
   claim every id in 0..@nodes.size { @children[id] == children_of(@nodes, id) }
+  // There's no cycle, since no order could run each of its nodes after its children.
+  claim is_valid_order(@nodes, @bottom_up)
+  claim total_fits(@nodes)
 
 // Checks that the nodes, which may come in any order, form one tree.
 pub fn Tree.new(take nodes: List<Node>) -> Tree fails TreeError {
@@ -56,10 +61,9 @@ pub fn Tree.new(take nodes: List<Node>) -> Tree fails TreeError {
   if nodes.is_empty() { fail :empty }
   children = list_children(nodes)
   root = find_root(nodes)
-  top_down = list_top_down(children, root)
-  if top_down.size < nodes.size { fail :cycle(find_cycle(nodes, top_down)) }
+  bottom_up = list_bottom_up(nodes, children, root)
   check_total(nodes)
-  Tree { nodes, root, children, top_down }
+  Tree { nodes, root, children, bottom_up }
 }
 
 // The memory that a node's children's results take together.
@@ -73,9 +77,7 @@ fn list_children(nodes: [Node]) -> List<List<Int>> fails TreeError {
   claim if succeeds {
     result.size == nodes.size
       and (every id in 0..nodes.size { result[id] == children_of(nodes, id) })
-      and every node in nodes {
-        if node.parent is some(parent) { 0 <= parent < nodes.size }
-      }
+      and has_known_parents(nodes)
   }
 
   var children = List.filled(nodes.size, List<Int>())
@@ -93,6 +95,8 @@ fn list_children(nodes: [Node]) -> List<List<Int>> fails TreeError {
 }
 
 fn find_root(nodes: [Node]) -> Int fails TreeError {
+  claim if succeeds { is_only_root(nodes, result) }
+
   root = nodes.find_where(node => node.parent is none) else fail :cycle(find_cycle(nodes, []))
   for id in root + 1..nodes.size {
     if nodes[id].parent is none { fail :two_roots(root, id) }
@@ -101,14 +105,23 @@ fn find_root(nodes: [Node]) -> Int fails TreeError {
   root
 }
 
-// Lists the nodes that can be reached from the root, breadth first.
-fn list_top_down(children: [List<Int>], root: Int) -> List<Int> {
+// Searches breadth first from the root, and lists the nodes in the opposite order.
+fn list_bottom_up(nodes: [Node], children: [List<Int>], root: Int) -> List<Int> fails TreeError {
+  proved require has_known_parents(nodes), is_only_root(nodes, root), children.size == nodes.size
+  proved require every id in 0..nodes.size { children[id] == children_of(nodes, id) }
+  claim if succeeds { is_valid_order(nodes, result) }
+
   var reached: List<Int> = [root]
-  for at in 0..children.size {
-    node = reached.get(at) else break
+  for at in 0..nodes.size {
+    invariant is_search(nodes, reached, at)
+
+    node = reached.get(at) else fail :cycle(find_cycle(nodes, reached))
+    proof search_goes_on(nodes, reached, at)
     reached.extend(children[node])
   }
 
+  proof search_is_complete(nodes, reached)
+  reached.reverse()
   reached
 }
 
@@ -129,7 +142,21 @@ fn find_cycle(nodes: [Node], reached: [Int]) -> Int {
 // No order can hold more than every result and one scratch space, so if those fit in an Int, then
 // so does every amount that a planner works out.
 fn check_total(nodes: [Node]) fails TreeError {
-  var total: Int = 0
-  for node in nodes { total = max(total, node.scratch) }
-  for node in nodes { total = total.checked_add(node.size) else fail :too_large }
+  claim succeeds == total_fits(nodes)
+
+  var scratch: Int = 0
+  for at, node in nodes {
+    invariant every earlier in nodes[..at] { earlier.scratch <= scratch }
+    invariant (at == 0 and scratch == 0)
+      or any earlier in nodes[..at] { earlier.scratch == scratch }
+
+    scratch = max(scratch, node.scratch)
+  }
+
+  var total = scratch
+  for at, node in nodes {
+    invariant total == scratch + nodes[..at].sum(earlier => earlier.size)
+
+    total = total.checked_add(node.size) else fail :too_large
+  }
 }

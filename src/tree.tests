@@ -4,7 +4,7 @@ test "parents may come before or after their children" {
   tree = Tree(with_parents([2, 3, none, 2]))
   expect tree.root == 2
   expect tree.children == [[], [], [0, 3], [1]]
-  expect tree.top_down == [2, 0, 3, 1]
+  expect tree.bottom_up == [1, 3, 0, 2]
 }
 
 test "nodes that aren't one tree are refused" {
@@ -35,7 +35,7 @@ test "of all the ways to give five nodes parents, just the trees are accepted" {
     digits = List.filled_by(5, id => code / 6.pow(id) % 6)
     parents = digits.map(digit => if digit == 5 { none } else { some(digit) })
     tree = Tree(with_parents(parents)) catch _ { continue }
-    expect tree.top_down.sorted() == [0, 1, 2, 3, 4]
+    expect tree.bottom_up.sorted() == [0, 1, 2, 3, 4]
     accepted += 1
   }
 
