@@ -1,10 +1,37 @@
 // The spec's rules, as terms for claims to use. They speak only of the nodes that the caller gave,
 // and share no code with what they judge. None of this is compiled.
 
-import ./tree { Node }
+part proofs/rules
+
+import ./tree { Node, Tree }
 
 pub spec fn children_of(nodes: [Node], node: Int) -> [Int] {
   range_list(0, nodes.size).filter(id => nodes[id].parent == node)
+}
+
+// The node that's some steps up from this one, if the parents lead that far.
+pub spec fn ancestor(nodes: [Node], node: Int, steps: Int) -> Int? {
+  if not 0 <= node < nodes.size { return none }
+  if steps <= 0 { return node }
+  ancestor(nodes, try nodes[node].parent, steps - 1)
+}
+
+// A node's branch is that node and everything below it.
+pub spec fn is_in_branch(nodes: [Node], node: Int, top: Int) -> Bool {
+  opaque
+
+  any steps in 0..nodes.size { ancestor(nodes, node, steps) == top }
+}
+
+// Some node has no parent, and every node is in its branch.
+pub spec fn is_tree(nodes: [Node]) -> Bool {
+  any root in 0..nodes.size {
+    nodes[root].parent is none and every id in 0..nodes.size { is_in_branch(nodes, id, root) }
+  }
+}
+
+pub spec fn is_on_cycle(nodes: [Node], node: Int) -> Bool {
+  any steps in 1..nodes.size + 1 { ancestor(nodes, node, steps) == node }
 }
 
 // Whether all the results together, with any one scratch space, fit in an Int.
@@ -28,6 +55,15 @@ pub spec fn is_valid_start(nodes: [Node], order: [Int]) -> Bool {
 // Every node runs once, after its children.
 pub spec fn is_valid_order(nodes: [Node], order: [Int]) -> Bool {
   is_valid_start(nodes, order) and every id in 0..nodes.size { order.has(id) }
+}
+
+// How many steps come before a node's.
+pub spec fn position(order: [Int], node: Int) -> Int {
+  opaque
+
+  claim 0 <= result <= order.size
+
+  order.find(node) else order.size
 }
 
 // A result is held from when its node runs until its parent finishes.

@@ -2,7 +2,10 @@
 
 part proofs/tree
 
-import ./rules { children_are_listed, children_of, is_valid_order, size_of_children, total_fits }
+import ./rules {
+  ancestor, climb_by_parent, climbs_add_up, is_in_branch, is_on_cycle, is_tree, positions, position,
+  children_are_listed, children_of, is_valid_order, size_of_children, total_fits,
+}
 
 // An amount of memory, in whatever unit the caller chooses.
 pub type Amount = Int where it >= 0
@@ -54,14 +57,34 @@ pub type Tree {
   claim is_valid_order(@nodes, @bottom_up)
   claim total_fits(@nodes)
 
+// Whether what an error says of the nodes is true.
+pub spec fn is_true_of(nodes: [Node], error: TreeError) -> Bool {
+  match error {
+    :empty => nodes.is_empty()
+    :unknown_parent(node, parent) =>
+      nodes.get(node) is some(child) and child.parent == parent and not 0 <= parent < nodes.size
+    :two_roots(first, second) => 0 <= first < second < nodes.size
+      and nodes[first].parent is none
+      and nodes[second].parent is none
+    :cycle(node) => is_on_cycle(nodes, node)
+    :too_large => not total_fits(nodes)
+  }
+}
+
 // Checks that the nodes, which may come in any order, form one tree.
 pub fn Tree.new(take nodes: List<Node>) -> Tree fails TreeError {
+  claim succeeds == (is_tree(nodes) and total_fits(nodes))
   claim if succeeds { result.nodes == old nodes }
+  claim if fails TreeError(error) { is_true_of(nodes, error) }
+  claim never panics
+  claim terminates
 
+  proof faults_rule_out_a_tree(nodes)
   if nodes.is_empty() { fail :empty }
   children = list_children(nodes)
   root = find_root(nodes)
   bottom_up = list_bottom_up(nodes, children, root)
+  proof root_is_above_all(nodes, bottom_up, root)
   check_total(nodes)
   Tree { nodes, root, children, bottom_up }
 }
@@ -80,6 +103,8 @@ fn list_children(nodes: [Node]) -> List<List<Int>> fails TreeError {
       and has_known_parents(nodes)
   }
 
+  claim if fails TreeError(error) { is_true_of(nodes, error) }
+
   var children = List.filled(nodes.size, List<Int>())
   for id, node in nodes {
     invariant every other in 0..nodes.size {
@@ -95,7 +120,9 @@ fn list_children(nodes: [Node]) -> List<List<Int>> fails TreeError {
 }
 
 fn find_root(nodes: [Node]) -> Int fails TreeError {
+  proved require has_known_parents(nodes), not nodes.is_empty()
   claim if succeeds { is_only_root(nodes, result) }
+  claim if fails TreeError(error) { is_true_of(nodes, error) }
 
   root = nodes.find_where(node => node.parent is none) else fail :cycle(find_cycle(nodes, []))
   for id in root + 1..nodes.size {
@@ -110,6 +137,7 @@ fn list_bottom_up(nodes: [Node], children: [List<Int>], root: Int) -> List<Int> 
   proved require has_known_parents(nodes), is_only_root(nodes, root), children.size == nodes.size
   proved require every id in 0..nodes.size { children[id] == children_of(nodes, id) }
   claim if succeeds { is_valid_order(nodes, result) }
+  claim if fails TreeError(error) { is_true_of(nodes, error) }
 
   var reached: List<Int> = [root]
   for at in 0..nodes.size {
@@ -127,15 +155,30 @@ fn list_bottom_up(nodes: [Node], children: [List<Int>], root: Int) -> List<Int> 
 
 // Returns a node that's on a cycle, given that some node wasn't reached from the root.
 fn find_cycle(nodes: [Node], reached: [Int]) -> Int {
+  proved require has_known_parents(nodes), is_search(nodes, reached, reached.size)
+  proved require reached.size < nodes.size
+  claim is_on_cycle(nodes, result)
+
   var is_reached = List.filled(nodes.size, false)
-  for node in reached { is_reached[node] = true }
+  for at, node in reached {
+    invariant every id in 0..nodes.size { is_reached[id] == reached[..at].has(id) }
+
+    is_reached[node] = true
+  }
 
   // That node may only hang from a cycle, but a climb as long as the list has to end on one.
-  var node: Int = is_reached.find(false) else panic("some node wasn't reached")
-  for _ in 0..nodes.size {
+  proof pigeonhole_leaves_one(reached, nodes.size)
+  start = is_reached.find(false) else panic("some node wasn't reached")
+  var node: Int = start
+  for steps in 0..nodes.size {
+    invariant 0 <= node < nodes.size and not reached.has(node)
+    invariant ancestor(nodes, start, steps) == node
+
+    proof climbs_add_up(nodes, start, steps, 1)
     node = nodes[node].parent else panic("only the root has no parent")
   }
 
+  proof long_climb_ends_on_a_cycle(nodes, start, node)
   node
 }
 
@@ -143,6 +186,7 @@ fn find_cycle(nodes: [Node], reached: [Int]) -> Int {
 // so does every amount that a planner works out.
 fn check_total(nodes: [Node]) fails TreeError {
   claim succeeds == total_fits(nodes)
+  claim if fails TreeError(error) { is_true_of(nodes, error) }
 
   var scratch: Int = 0
   for at, node in nodes {

@@ -1,0 +1,86 @@
+// What follows from the rules, for the other modules' proofs to use.
+
+part of rules
+
+// In a valid order, each node has one position, which comes before its parent's.
+pub proof fn positions(nodes: [Node], order: [Int]) {
+  require is_valid_order(nodes, order)
+  claim order.size == nodes.size
+  claim every at, id in order { 0 <= id < nodes.size and position(order, id) == at }
+  claim every id in 0..nodes.size {
+    position(order, id) < order.size and order[position(order, id)] == id
+  }
+
+  claim every id, node in nodes {
+    if node.parent is some(parent) and 0 <= parent < nodes.size {
+      position(order, id) < position(order, parent)
+    }
+  }
+
+  prove order.all_distinct(id => id)
+
+  pigeonhole_in_range(order, id => id, 0, nodes.size)
+  pigeonhole(range_list(0, nodes.size), id => id, order)
+}
+
+pub proof fn climbs_add_up(nodes: [Node], node: Int, first: Int, second: Int) {
+  require first >= 0, second >= 0
+  decreases first
+  claim if ancestor(nodes, node, first) is some(middle) {
+    0 <= middle < nodes.size
+      and ancestor(nodes, node, first + second) == ancestor(nodes, middle, second)
+  } else {
+    ancestor(nodes, node, first + second) is none
+  }
+
+  if first > 0 and 0 <= node < nodes.size and nodes[node].parent is some(parent) {
+    climbs_add_up(nodes, parent, first - 1, second)
+  }
+}
+
+// Each step up is at least one step later in a valid order.
+proof fn ancestors_run_later(nodes: [Node], order: [Int], node: Int, steps: Int) {
+  require is_valid_order(nodes, order), steps >= 0
+  decreases steps
+  claim if ancestor(nodes, node, steps) is some(top) {
+    0 <= top < nodes.size and position(order, node) + steps <= position(order, top) < nodes.size
+  }
+
+  positions(nodes, order)
+  if steps > 0 and 0 <= node < nodes.size and nodes[node].parent is some(parent) {
+    ancestors_run_later(nodes, order, parent, steps - 1)
+  }
+}
+
+// A node is in a branch if it's the top, or its parent is in that branch.
+pub proof fn branch_by_parent(tree: Tree, node: Int, top: Int) {
+  require 0 <= node < tree.nodes.size
+  claim is_in_branch(tree.nodes, node, top)
+    == (node == top
+      or (tree.nodes[node].parent is some(parent) and is_in_branch(tree.nodes, parent, top)))
+
+  climb_by_parent(tree.nodes, tree.bottom_up, node, top)
+}
+
+pub proof fn climb_by_parent(nodes: [Node], order: [Int], node: Int, top: Int) {
+  require is_valid_order(nodes, order), 0 <= node < nodes.size
+  claim is_in_branch(nodes, node, top)
+    == (node == top or (nodes[node].parent is some(parent) and is_in_branch(nodes, parent, top)))
+
+  unfold is_in_branch(nodes, node, top)
+  prove ancestor(nodes, node, 0) == node
+  if nodes[node].parent is some(parent) {
+    unfold is_in_branch(nodes, parent, top)
+    prove every steps in 0..nodes.size {
+      if ancestor(nodes, parent, steps) == top {
+        ancestor(nodes, node, steps + 1) == top and steps + 1 < nodes.size
+      }
+    } by {
+      ancestors_run_later(nodes, order, node, steps + 1)
+    }
+
+    prove every steps in 1..nodes.size {
+      ancestor(nodes, node, steps) == ancestor(nodes, parent, steps - 1)
+    }
+  }
+}
