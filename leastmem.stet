@@ -23,6 +23,8 @@ pub fn replay(tree: Tree, order: [Int]) -> Plan fails OrderError {
   claim succeeds == is_valid_order(tree.nodes, order)
   claim if succeeds { result.is_replay_of(tree.nodes, order) }
   claim if fails OrderError(error) { plan.is_first_fault(tree.nodes, order, error) }
+  claim never panics
+  claim terminates
 
   plan.replay(tree, order)
 }

@@ -49,6 +49,8 @@ pub fn lower_bound(tree: Tree, order: [Int], is_bottleneck: [Bool]) -> Int {
 }
 
 fn own_floor(tree: Tree, node: Int) -> Floor {
+  proved require 0 <= node < tree.nodes.size
+
   size = tree.nodes[node].size
   Floor { hill: tree.input_size(node) + size + tree.nodes[node].scratch, valley: size }
 }

@@ -83,6 +83,8 @@ fn follow(next: [Int?], first: Int) -> List<Int> {
 }
 
 fn single_step(tree: Tree, node: Int) -> Segment {
+  proved require 0 <= node < tree.nodes.size
+
   inputs = tree.input_size(node)
   Segment {
     first: node,

@@ -3,6 +3,7 @@
 
 import ./rules {
   children_of, held_after, held_after_a_step, is_valid_order, is_valid_start, memory_during,
+  step_fits,
 }
 import ./tree { Node, Tree }
 
@@ -37,10 +38,18 @@ OrderError is Shown {
 }
 
 // The nodes, in the order that they run.
-pub fn Plan.order(self) -> List<Int> { @steps.map(step => step.node) }
+pub fn Plan.order(self) -> List<Int> {
+  claim result.size == @steps.size and every at, step in @steps { result[at] == step.node }
+
+  @steps.map(step => step.node)
+}
 
 // The memory in use while each step runs.
-pub fn Plan.profile(self) -> List<Int> { @steps.map(step => step.during) }
+pub fn Plan.profile(self) -> List<Int> {
+  claim result.size == @steps.size and every at, step in @steps { result[at] == step.during }
+
+  @steps.map(step => step.during)
+}
 
 // Whether a plan's own order is valid, and the rest of the plan is just what replaying it gives.
 pub spec fn Plan.is_sound(self, nodes: [Node]) -> Bool {
@@ -93,6 +102,8 @@ pub fn replay(tree: Tree, order: [Int]) -> Plan fails OrderError {
   claim succeeds == is_valid_order(tree.nodes, order)
   claim if succeeds { result.is_replay_of(tree.nodes, order) }
   claim if fails OrderError(error) { is_first_fault(tree.nodes, order, error) }
+  claim never panics
+  claim terminates
 
   check_order(tree, order)
   var steps = List<Step>(), held = 0, peak = 0
@@ -112,6 +123,7 @@ pub fn replay(tree: Tree, order: [Int]) -> Plan fails OrderError {
     }
 
     proof held_after_a_step(tree.nodes, order, at)
+    proof step_fits(tree, order, at)
     during = held + tree.nodes[node].size + tree.nodes[node].scratch
     held += tree.nodes[node].size - tree.input_size(node)
     peak = max(peak, during)

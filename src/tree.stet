@@ -3,8 +3,9 @@
 part proofs/tree
 
 import ./rules {
-  ancestor, climb_by_parent, climbs_add_up, is_in_branch, is_on_cycle, is_tree, positions, position,
-  children_are_listed, children_of, is_valid_order, size_of_children, total_fits,
+  ancestor, climb_by_parent, climbs_add_up, inputs_fit, is_in_branch, is_on_cycle, is_tree,
+  positions, position, children_are_listed, children_of, is_valid_order, size_of_children,
+  total_fits,
 }
 
 // An amount of memory, in whatever unit the caller chooses.
@@ -91,8 +92,11 @@ pub fn Tree.new(take nodes: List<Node>) -> Tree fails TreeError {
 
 // The memory that a node's children's results take together.
 internal fn Tree.input_size(self, node: Int) -> Int {
+  proved require 0 <= node < @nodes.size
   claim result == size_of_children(@nodes, node)
+  claim never panics
 
+  proof inputs_fit(self, node)
   @children[node].sum(child => @nodes[child].size)
 }
 

@@ -84,3 +84,30 @@ pub proof fn climb_by_parent(nodes: [Node], order: [Int], node: Int, top: Int) {
     }
   }
 }
+
+// A step holds some of the results and one scratch space, so its memory fits in an Int.
+pub proof fn step_fits(tree: Tree, order: [Int], at: Int) {
+  require is_valid_start(tree.nodes, order), 0 <= at < order.size
+  claim memory_during(tree.nodes, order, at) <= Int.max_value()
+
+  spec nodes = tree.nodes
+  what_a_step_holds(nodes, order, at)
+  sizes_by_number(nodes)
+  sum_differs_at(
+    range_list(0, nodes.size),
+    order[at],
+    id => if id == order[at] or is_held(nodes, order[..at], id) { nodes[id].size } else { 0 },
+    id => if is_held(nodes, order[..at], id) { nodes[id].size } else { 0 },
+  )
+}
+
+pub proof fn inputs_fit(tree: Tree, node: Int) {
+  claim 0 <= size_of_children(tree.nodes, node) <= Int.max_value()
+
+  sizes_by_number(tree.nodes)
+  prove tree.nodes[tree.root].scratch >= 0
+}
+
+proof fn sizes_by_number(nodes: [Node]) {
+  claim nodes.sum(node => node.size) == range_list(0, nodes.size).sum(id => nodes[id].size)
+}
