@@ -1,4 +1,5 @@
 import leastmem { Node, Tree, best_branch_plan }
+import random
 import ./model
 import ./samples
 
@@ -33,6 +34,41 @@ test "no branch-at-a-time order peaks lower" (seed: u64, count: samples.SmallCou
 
   peaks = model.branch_orders(nodes, tree.root).map(order => model.peak_of(nodes, order))
   expect peaks.min() == plan.peak
+}
+
+test "no branch-at-a-time order of a large tree peaks lower" (seed: u64) {
+  nodes = samples.random_nodes(seed, 100)
+  tree = Tree(nodes)
+  plan = best_branch_plan(tree)
+  expect model.is_branch_at_a_time(nodes, plan.order())
+  expect plan.peak == model.least_branch_peak(nodes, tree.root)
+}
+
+// A long list is sorted by another method than a short one, so the first few nodes get many
+// children.
+test "among many branches, those that tie run in the order of their numbers" (seed: u64) {
+  var rng = random.new(seed)
+  nodes = List.filled_by(120, id => Node {
+    size: rng.below(3),
+    scratch: rng.below(3),
+    parent: if id == 0 { none } else { rng.below(min(id, [1, 3, id][rng.below(3)])) },
+  })
+
+  plan = best_branch_plan(Tree(nodes))
+  for parent in 0..nodes.size {
+    siblings = plan.order().filter(id => nodes[id].parent == parent)
+    expect siblings.map(id => (-model.given_back(nodes, plan, id), id)).is_sorted()
+  }
+}
+
+test "the model's search by sets agrees with trying every branch order" (
+  seed: u64,
+  count: samples.SmallCount,
+) {
+  nodes = samples.random_nodes(seed, count)
+  root = Tree(nodes).root
+  peaks = model.branch_orders(nodes, root).map(order => model.peak_of(nodes, order))
+  expect peaks.min() == model.least_branch_peak(nodes, root)
 }
 
 test "the model's two descriptions of branch-at-a-time orders agree" (seed: u64) {

@@ -128,3 +128,29 @@ pub fn least_peak(nodes: [Node]) -> Int {
 
   peaks.values()[0]
 }
+
+// The lowest peak of any order that finishes one branch of `top` at a time. It sorts nothing, and
+// finds the cheapest way to finish each set of children, where a set has a bit for each child.
+pub fn least_branch_peak(nodes: [Node], top: Int) -> Int {
+  children = children_of(nodes, top)
+  needs = children.map(child => least_branch_peak(nodes, child))
+  var peaks: List<Int> = [0]
+  for set in 1..(1 << children.size) {
+    done = List.filled_by(children.size, at => Int(at)).filter(at => ((set >> at) & 1) == 1)
+    held = done.sum(at => nodes[children[at]].size)
+    choices = done.map(last => {
+      max(peaks[set - (1 << last)], held - nodes[children[last]].size + needs[last])
+    })
+
+    peaks.push(choices.min() else panic("the set isn't empty"))
+  }
+
+  own = children.sum(child => nodes[child].size) + nodes[top].size + nodes[top].scratch
+  max(peaks[peaks.size - 1], own)
+}
+
+// How far memory falls in a plan, from the peak of a branch's steps to the end of its last.
+pub fn given_back(nodes: [Node], plan: Plan, top: Int) -> Int {
+  steps = plan.steps.filter(step => is_in_branch(nodes, step.node, top))
+  (steps.map(step => step.during).max() else 0) - steps[steps.size - 1].after
+}
