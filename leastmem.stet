@@ -6,7 +6,7 @@ import ./src/bound
 import ./src/branches
 import ./src/liu
 import ./src/plan
-import ./src/rules { is_lower_bound, is_valid_order }
+import ./src/rules { is_branch_at_a_time, is_lower_bound, is_valid_order }
 import ./src/tree as trees
 
 pub type Amount = trees.Amount
@@ -33,6 +33,7 @@ pub fn replay(tree: Tree, order: [Int]) -> Plan fails OrderError {
 // another, as a recursive evaluator does.
 pub fn best_branch_plan(tree: Tree) -> Plan {
   claim result.is_sound(tree.nodes)
+  claim is_branch_at_a_time(tree.nodes, result.order())
 
   replay_own(tree, branches.best_order(tree))
 }
@@ -57,6 +58,7 @@ pub fn best_plan(tree: Tree) -> Plan {
 // An invalid order from one of our own planners is a bug, and not the caller's failure.
 fn replay_own(tree: Tree, order: [Int]) -> Plan {
   claim is_valid_order(tree.nodes, order) and result.is_sound(tree.nodes)
+  claim result.is_replay_of(tree.nodes, order)
 
   plan.replay(tree, order) catch e { panic("a planner made an invalid order: {e}") }
 }

@@ -57,6 +57,19 @@ pub spec fn is_valid_order(nodes: [Node], order: [Int]) -> Bool {
   is_valid_start(nodes, order) and every id in 0..nodes.size { order.has(id) }
 }
 
+// Nothing from outside a branch runs between two of its steps.
+pub spec fn is_branch_at_a_time(nodes: [Node], order: [Int]) -> Bool {
+  every top in 0..nodes.size {
+    every last in 0..order.size {
+      every first in 0..last {
+        if is_in_branch(nodes, order[first], top) and is_in_branch(nodes, order[last], top) {
+          every at in first..last { is_in_branch(nodes, order[at], top) }
+        }
+      }
+    }
+  }
+}
+
 // How many steps come before a node's.
 pub spec fn position(order: [Int], node: Int) -> Int {
   opaque

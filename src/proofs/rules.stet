@@ -111,3 +111,16 @@ pub proof fn inputs_fit(tree: Tree, node: Int) {
 proof fn sizes_by_number(nodes: [Node]) {
   claim nodes.sum(node => node.size) == range_list(0, nodes.size).sum(id => nodes[id].size)
 }
+
+// A branch's top runs last.
+pub proof fn top_runs_last(tree: Tree, order: [Int], node: Int, top: Int) {
+  require is_valid_order(tree.nodes, order), is_in_branch(tree.nodes, node, top)
+  claim 0 <= node < tree.nodes.size and 0 <= top < tree.nodes.size
+  claim position(order, node) <= position(order, top)
+
+  unfold is_in_branch(tree.nodes, node, top)
+  if range_list(0, tree.nodes.size).first_where(steps => ancestor(tree.nodes, node, steps) == top)
+      is some(steps) {
+    ancestors_run_later(tree.nodes, order, node, steps)
+  }
+}
