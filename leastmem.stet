@@ -34,6 +34,8 @@ pub fn replay(tree: Tree, order: [Int]) -> Plan fails OrderError {
 pub fn best_branch_plan(tree: Tree) -> Plan {
   claim result.is_sound(tree.nodes)
   claim is_branch_at_a_time(tree.nodes, result.order())
+  claim never panics
+  claim terminates
 
   replay_own(tree, branches.best_order(tree))
 }

@@ -1,35 +1,62 @@
 // Finds the best order that finishes one branch at a time (Liu, 1986).
 
-part proofs/postorder
+part proofs/peaks, proofs/postorder
 
 import ./rules {
-  branch_by_parent, children_are_listed, is_branch_at_a_time, is_in_branch, is_valid_order,
-  position, positions, top_runs_last,
+  branch_by_parent, room_for, room_for_a_step, size_of_children, size_of_one, children_are_listed,
+  is_branch_at_a_time, is_in_branch, is_valid_order, position, positions, top_runs_last,
 }
 import ./tree { Node, Tree }
 
 pub fn best_order(tree: Tree) -> List<Int> {
   claim is_valid_order(tree.nodes, result) and is_branch_at_a_time(tree.nodes, result)
+  claim never panics
+  claim terminates
 
   var children = copy tree.children, peaks = List.filled(tree.nodes.size, 0)
   proof tree_has_children(tree)
-  for node in tree.bottom_up {
-    invariant are_children(tree.nodes, children)
-
-    // Each finished branch's result is held during all the later ones. So the branch that gives
-    // back the most between its peak and its end goes first, while the least is held.
-    children[node].sort_by(child => tree.nodes[child].size - peaks[child])
-
-    var held = 0, peak = 0
-    for child in children[node] {
-      peak = max(peak, held + peaks[child])
-      held += tree.nodes[child].size
+  for at, node in tree.bottom_up {
+    invariant are_children(tree.nodes, children) and peaks.size == tree.nodes.size
+    invariant every id in tree.bottom_up[..at] {
+      is_planned(tree.nodes, peaks, children[id], id, peaks[id])
     }
 
-    peaks[node] = max(peak, held + tree.nodes[node].size + tree.nodes[node].scratch)
+    spec earlier = children
+    peak = plan_branch(tree, peaks, edit children[node], node)
+    proof branch_is_added(tree, at, earlier, peaks, children[node], peak)
+    peaks[node] = peak
   }
 
   postorder(tree, children)
+}
+
+// Puts a node's children in their best order, given their branches' peaks, and returns its own.
+fn plan_branch(tree: Tree, peaks: [Int], edit children: List<Int>, node: Int) -> Int {
+  proved require 0 <= node < tree.nodes.size, peaks.size == tree.nodes.size
+  proved require lists_children(tree.nodes, children, node)
+  proved require every child in children { 0 <= peaks[child] <= room_for(tree.nodes, child) }
+  claim lists_children(tree.nodes, children, node)
+  claim is_planned(tree.nodes, peaks, children, node, result)
+  claim never panics
+
+  // Each finished branch's result is held during all the later ones. So the branch that gives
+  // back the most between its peak and its end goes first, while the least is held.
+  children.sort_by(child => tree.nodes[child].size - peaks[child])
+
+  prove lists_children(tree.nodes, children, node)
+  proof children_fit(tree, children, node)
+  var held = 0, peak = 0
+  for at, child in children {
+    invariant held == size_of(tree.nodes, children[..at])
+    invariant 0 <= peak <= room_for(tree.nodes, node)
+    invariant every i in 0..at { need(tree.nodes, peaks, children, i) <= peak }
+    invariant peak == 0 or any i in 0..at { need(tree.nodes, peaks, children, i) == peak }
+
+    peak = max(peak, held + peaks[child])
+    held += tree.nodes[child].size
+  }
+
+  max(peak, held + tree.nodes[node].size + tree.nodes[node].scratch)
 }
 
 // Lists each node right after its branches. It works backward from the root, without recursion.

@@ -106,6 +106,15 @@ pub spec fn is_lower_bound(nodes: [Node], bound: Int) -> Bool {
   }
 }
 
+// The same, for just the orders that finish one branch at a time.
+pub spec fn is_branch_lower_bound(nodes: [Node], bound: Int) -> Bool {
+  every order: List<Int> {
+    if is_valid_order(nodes, order) and is_branch_at_a_time(nodes, order) {
+      any at in 0..order.size { memory_during(nodes, order, at) >= bound }
+    }
+  }
+}
+
 pub spec fn size_of_children(nodes: [Node], node: Int) -> Int {
   range_list(0, nodes.size).sum(id => if nodes[id].parent == node { nodes[id].size } else { 0 })
 }

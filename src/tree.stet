@@ -85,7 +85,7 @@ pub fn Tree.new(take nodes: List<Node>) -> Tree fails TreeError {
   children = list_children(nodes)
   root = find_root(nodes)
   bottom_up = list_bottom_up(nodes, children, root)
-  proof root_is_above_all(nodes, bottom_up, root)
+  proof valid_order_shows_a_tree(nodes, bottom_up, root)
   check_total(nodes)
   Tree { nodes, root, children, bottom_up }
 }

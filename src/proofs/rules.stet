@@ -124,3 +124,130 @@ pub proof fn top_runs_last(tree: Tree, order: [Int], node: Int, top: Int) {
     ancestors_run_later(tree.nodes, order, node, steps)
   }
 }
+
+pub proof fn root_is_above_all(tree: Tree, node: Int) {
+  require 0 <= node < tree.nodes.size
+  decreases tree.nodes.size - position(tree.bottom_up, node)
+  claim is_in_branch(tree.nodes, node, tree.root)
+
+  positions(tree.nodes, tree.bottom_up)
+  branch_by_parent(tree, node, tree.root)
+  if tree.nodes[node].parent is some(parent) { root_is_above_all(tree, parent) }
+}
+
+// A child's branch is part of its parent's, without the parent or the other children.
+pub proof fn branch_of_child(tree: Tree, node: Int, child: Int, parent: Int) {
+  require 0 <= child < tree.nodes.size, tree.nodes[child].parent == parent
+  require is_in_branch(tree.nodes, node, child)
+  decreases tree.nodes.size - position(tree.bottom_up, node)
+  claim 0 <= node < tree.nodes.size and is_in_branch(tree.nodes, node, parent)
+  claim node != parent and (node == child or tree.nodes[node].parent != parent)
+
+  positions(tree.nodes, tree.bottom_up)
+  top_runs_last(tree, tree.bottom_up, node, child)
+  branch_by_parent(tree, node, child)
+  branch_by_parent(tree, node, parent)
+  branch_by_parent(tree, parent, parent)
+  if node != child and tree.nodes[node].parent is some(above) {
+    branch_of_child(tree, above, child, parent)
+  }
+}
+
+// What an Int has room for, beside all the results outside a branch. The planners' amounts for a
+// branch stay within this, which is why they don't overflow.
+pub spec fn room_for(nodes: [Node], top: Int) -> Int {
+  opaque
+
+  claim result <= Int.max_value()
+
+  Int.max_value() - range_list(0, nodes.size)
+    .sum(id => if is_in_branch(nodes, id, top) { 0 } else { nodes[id].size })
+}
+
+pub proof fn room_for_a_step(tree: Tree, node: Int) {
+  require 0 <= node < tree.nodes.size
+
+  spec nodes = tree.nodes
+  spec inputs = size_of_children(nodes, node)
+  claim inputs >= 0 and inputs + nodes[node].size + nodes[node].scratch <= room_for(nodes, node)
+  claim every child in 0..nodes.size {
+    if nodes[child].parent == node {
+      room_for(nodes, child) - nodes[child].size + inputs + nodes[node].size
+        <= room_for(nodes, node)
+    }
+  } by {
+    room_for_a_child(tree, child, node)
+  }
+
+  sizes_by_number(nodes)
+  positions(nodes, tree.bottom_up)
+  branch_by_parent(tree, node, node)
+  prove every id in 0..nodes.size {
+    if nodes[id].parent == node { is_in_branch(nodes, id, node) }
+  } by {
+    branch_by_parent(tree, id, node)
+  }
+
+  size_of_one(nodes, node)
+  unfold room_for(nodes, node)
+  sum_le(
+    range_list(0, nodes.size),
+    id => (if is_in_branch(nodes, id, node) { 0 } else { nodes[id].size })
+      + (if nodes[id].parent == node { nodes[id].size } else { 0 })
+      + (if id == node { nodes[id].size } else { 0 }),
+    id => nodes[id].size,
+  )
+}
+
+proof fn room_for_a_child(tree: Tree, child: Int, node: Int) {
+  require 0 <= child < tree.nodes.size, tree.nodes[child].parent == node
+
+  spec nodes = tree.nodes
+  claim room_for(nodes, child)
+      - nodes[child].size
+      + size_of_children(nodes, node)
+      + nodes[node].size
+    <= room_for(nodes, node)
+
+  positions(nodes, tree.bottom_up)
+  branch_by_parent(tree, node, node)
+  prove every id in 0..nodes.size {
+    if nodes[id].parent == node { is_in_branch(nodes, id, node) }
+  } by {
+    branch_by_parent(tree, id, node)
+  }
+
+  prove every id in 0..nodes.size {
+    if is_in_branch(nodes, id, child) {
+      is_in_branch(nodes, id, node) and id != node and (id == child or nodes[id].parent != node)
+    }
+  } by {
+    branch_of_child(tree, id, child, node)
+  }
+
+  size_of_one(nodes, node)
+  size_of_one(nodes, child)
+  unfold room_for(nodes, node)
+  unfold room_for(nodes, child)
+  sum_le(
+    range_list(0, nodes.size),
+    id => (if is_in_branch(nodes, id, node) { 0 } else { nodes[id].size })
+      + (if nodes[id].parent == node { nodes[id].size } else { 0 })
+      + (if id == node { nodes[id].size } else { 0 }),
+    id => (if is_in_branch(nodes, id, child) { 0 } else { nodes[id].size })
+      + (if id == child { nodes[id].size } else { 0 }),
+  )
+}
+
+pub proof fn size_of_one(nodes: [Node], node: Int) {
+  require 0 <= node < nodes.size
+  claim range_list(0, nodes.size).sum(id => if id == node { nodes[id].size } else { 0 })
+    == nodes[node].size
+
+  sum_differs_at(
+    range_list(0, nodes.size),
+    node,
+    id => if id == node { nodes[id].size } else { 0 },
+    _ => 0,
+  )
+}

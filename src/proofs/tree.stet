@@ -41,7 +41,7 @@ proof fn search_is_complete(nodes: [Node], reached: [Int]) {
   prove every id in 0..nodes.size { reached.has(id) }
 }
 
-proof fn root_is_above_all(nodes: [Node], order: [Int], root: Int) {
+proof fn valid_order_shows_a_tree(nodes: [Node], order: [Int], root: Int) {
   require has_known_parents(nodes), is_only_root(nodes, root), is_valid_order(nodes, order)
   claim is_tree(nodes)
 

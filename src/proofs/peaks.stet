@@ -1,0 +1,100 @@
+// What the peak that's worked out for each branch is, and why it doesn't overflow.
+
+part of branches
+
+spec fn size_of(nodes: [Node], ids: [Int]) -> Int {
+  ids.sum(id => if 0 <= id < nodes.size { nodes[id].size } else { 0 })
+}
+
+// How far a branch's peak is above its result.
+spec fn drop_of(nodes: [Node], peaks: [Int], id: Int) -> Int {
+  if 0 <= id < nodes.size and id < peaks.size { peaks[id] - nodes[id].size } else { 0 }
+}
+
+// The peak of one branch in a list, on top of the results of those before it.
+spec fn need(nodes: [Node], peaks: [Int], list: [Int], at: Int) -> Int {
+  if not 0 <= at < list.size { return 0 }
+  size_of(nodes, list[..at + 1]) + drop_of(nodes, peaks, list[at])
+}
+
+// Whether a node's children are listed by their drops, and its peak is the most that one of them or
+// its own step needs.
+spec fn is_planned(nodes: [Node], peaks: [Int], list: [Int], node: Int, peak: Int) -> Bool {
+  if not 0 <= node < nodes.size { return false }
+  own = size_of_children(nodes, node) + nodes[node].size + nodes[node].scratch
+  (every j in 0..list.size {
+    every i in 0..j {
+      drop_of(nodes, peaks, list[i]) >= drop_of(nodes, peaks, list[j])
+    }
+  })
+    and 0 <= own <= peak <= room_for(nodes, node)
+    and (every at in 0..list.size { need(nodes, peaks, list, at) <= peak })
+    and (peak == own or any at in 0..list.size { need(nodes, peaks, list, at) == peak })
+}
+
+// Planning a branch doesn't disturb the earlier ones, since it's none of those nodes' child.
+proof fn branch_is_added(
+  tree: Tree,
+  at: Int,
+  children: [List<Int>],
+  peaks: [Int],
+  list: [Int],
+  peak: Int,
+) {
+  spec nodes = tree.nodes
+  spec order = tree.bottom_up
+
+  require 0 <= at < order.size, are_children(nodes, children), peaks.size == nodes.size
+  require every id in order[..at] { is_planned(nodes, peaks, children[id], id, peaks[id]) }
+  require lists_children(nodes, list, order[at]), is_planned(nodes, peaks, list, order[at], peak)
+
+  spec new_children = children.with_item_at(order[at], list)
+  spec new_peaks = peaks.with_item_at(order[at], peak)
+  claim are_children(nodes, new_children)
+  claim every id in order[..at + 1] {
+    is_planned(nodes, new_peaks, new_children[id], id, new_peaks[id])
+  } by {
+    positions(nodes, order)
+    prove lists_children(nodes, new_children[id], id)
+    prove every child in new_children[id] { child != order[at] }
+    prove every i in 0..new_children[id].size {
+      need(nodes, new_peaks, new_children[id], i) == need(nodes, peaks, new_children[id], i)
+    }
+  }
+}
+
+// A sum over a list of different nodes is a sum over all the nodes that leaves out the rest.
+proof fn size_by_number(nodes: [Node], ids: [Int]) {
+  require ids.all_distinct(id => id), every id in ids { 0 <= id < nodes.size }
+  decreases ids.size
+  claim size_of(nodes, ids)
+    == range_list(0, nodes.size).sum(id => if ids.has(id) { nodes[id].size } else { 0 })
+
+  if ids.last() is some(last) {
+    spec rest = ids[..ids.size - 1]
+    size_by_number(nodes, rest)
+    sum_differs_at(
+      range_list(0, nodes.size),
+      last,
+      id => if ids.has(id) { nodes[id].size } else { 0 },
+      id => if rest.has(id) { nodes[id].size } else { 0 },
+    )
+  }
+}
+
+proof fn children_fit(tree: Tree, list: [Int], node: Int) {
+  spec nodes = tree.nodes
+
+  require 0 <= node < nodes.size, lists_children(nodes, list, node)
+
+  claim size_of(nodes, list) == size_of_children(nodes, node)
+  claim size_of(nodes, list) + nodes[node].size + nodes[node].scratch <= room_for(nodes, node)
+  claim every at, child in list {
+    0 <= size_of(nodes, list[..at]) <= size_of(nodes, list) - nodes[child].size
+      and size_of(nodes, list[..at]) + room_for(nodes, child) <= room_for(nodes, node)
+  }
+
+  size_by_number(nodes, list)
+  room_for_a_step(tree, node)
+  prove size_of(nodes, list) == size_of_children(nodes, node)
+}
