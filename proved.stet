@@ -1,13 +1,20 @@
 // The harm that a plan must never do to a caller who follows it. This file is only here for its
 // proofs, and the package's users can't import it.
 
-import ./leastmem { Plan, Tree, best_plan, replay }
+import ./leastmem { Plan, Tree, best_branch_plan, best_plan, replay }
+import ./src/rules { is_branch_at_a_time }
 
 // No caller can find an order of their own that needs less memory.
 pub proof fn no_replay_peaks_lower(tree: Tree, order: List<Int>) {
   claim if replay(tree, order) returns theirs and best_plan(tree) returns ours {
     ours.peak <= theirs.peak
   }
+}
+
+// Nor can a recursive evaluator beat the branch-at-a-time plan, whichever way it visits children.
+pub proof fn no_branch_replay_peaks_lower(tree: Tree, order: List<Int>) {
+  require is_branch_at_a_time(tree.nodes, order)
+  claim if replay(tree, order) returns theirs { best_branch_plan(tree).peak <= theirs.peak }
 }
 
 // A step never needs a result that hasn't been made yet, or that was already freed.

@@ -1,15 +1,21 @@
 // Finds the best order that finishes one branch at a time (Liu, 1986).
 
-part proofs/peaks, proofs/postorder
+part proofs/best_branches, proofs/peaks, proofs/postorder
 
 import ./rules {
-  branch_by_parent, room_for, room_for_a_step, size_of_children, size_of_one, children_are_listed,
-  is_branch_at_a_time, is_in_branch, is_valid_order, position, positions, top_runs_last,
+  branch_by_parent, branch_of_child, held_after, held_after_a_step, is_held, is_branch_lower_bound,
+  memory_after, memory_during, root_is_above_all, room_for, room_for_a_step, size_of_children,
+  size_of_one, children_are_listed, is_branch_at_a_time, is_in_branch, is_valid_order, position,
+  positions, top_runs_last,
 }
 import ./tree { Node, Tree }
 
 pub fn best_order(tree: Tree) -> List<Int> {
   claim is_valid_order(tree.nodes, result) and is_branch_at_a_time(tree.nodes, result)
+  claim every at in 0..result.size {
+    is_branch_lower_bound(tree.nodes, memory_during(tree.nodes, result, at))
+  }
+
   claim never panics
   claim terminates
 
@@ -27,7 +33,9 @@ pub fn best_order(tree: Tree) -> List<Int> {
     peaks[node] = peak
   }
 
-  postorder(tree, children)
+  order = postorder(tree, children)
+  proof no_branch_order_is_better(tree, children, peaks, order)
+  order
 }
 
 // Puts a node's children in their best order, given their branches' peaks, and returns its own.

@@ -97,6 +97,11 @@ pub spec fn memory_during(nodes: [Node], order: [Int], at: Int) -> Int {
   held_after(nodes, order[..at]) + node.size + node.scratch
 }
 
+// The memory in use once a node's step has finished.
+pub spec fn memory_after(nodes: [Node], order: [Int], node: Int) -> Int {
+  held_after(nodes, order[..min(position(order, node) + 1, order.size)])
+}
+
 // Whether every valid order has a step that needs at least this much memory.
 pub spec fn is_lower_bound(nodes: [Node], bound: Int) -> Bool {
   every order: List<Int> {

@@ -1,0 +1,249 @@
+// Why no order that finishes one branch at a time peaks lower than the planner's.
+//
+// In any such order, a branch runs on top of results that don't change, and needs at least its
+// planned peak above those. In the planner's order it needs no more.
+
+part of branches
+
+spec fn are_planned(nodes: [Node], children: [List<Int>], peaks: [Int]) -> Bool {
+  are_children(nodes, children)
+    and peaks.size == nodes.size
+    and every id in 0..nodes.size { is_planned(nodes, peaks, children[id], id, peaks[id]) }
+}
+
+// The memory in use if a branch reaches just its planned peak.
+spec fn summit(nodes: [Node], peaks: [Int], order: [Int], top: Int) -> Int {
+  memory_after(nodes, order, top) + drop_of(nodes, peaks, top)
+}
+
+// The results of a node's children, up to the one that runs at a position.
+spec fn inputs_by(nodes: [Node], order: [Int], node: Int, at: Int) -> Int {
+  range_list(0, nodes.size).sum(id => if nodes[id].parent == node and position(order, id) <= at {
+    nodes[id].size
+  } else {
+    0
+  })
+}
+
+proof fn branch_at_a_time_is_nested(tree: Tree, order: [Int]) {
+  spec nodes = tree.nodes
+
+  require is_valid_order(nodes, order), is_branch_at_a_time(nodes, order)
+
+  claim is_nested(nodes, order)
+
+  positions(nodes, order)
+  prove every outer in 0..nodes.size {
+    every inner in 0..nodes.size {
+      if nodes[outer].parent is some(parent)
+          and position(order, outer) < position(order, inner) < position(order, parent) {
+        nodes[inner].parent is some(user) and position(order, user) <= position(order, parent)
+      }
+    }
+  } by {
+    if nodes[outer].parent is some(parent) {
+      branch_by_parent(tree, parent, parent)
+      branch_by_parent(tree, outer, parent)
+      branch_by_parent(tree, inner, parent)
+      prove is_in_branch(nodes, order[position(order, inner)], parent)
+      if nodes[inner].parent is some(user) { top_runs_last(tree, order, user, parent) }
+    }
+  }
+}
+
+// When a child finishes, memory holds what its parent's branch started on, and the inputs so far.
+proof fn memory_after_a_child(tree: Tree, order: [Int], child: Int, node: Int) {
+  spec nodes = tree.nodes
+
+  require is_valid_order(nodes, order), is_nested(nodes, order)
+  require 0 <= child < nodes.size, nodes[child].parent == node
+
+  claim memory_after(nodes, order, child)
+    == memory_after(nodes, order, node)
+      - nodes[node].size
+      + inputs_by(nodes, order, node, position(order, child))
+
+  positions(nodes, order)
+  spec early = order[..position(order, child) + 1]
+  spec late = order[..position(order, node) + 1]
+  prove every id in 0..nodes.size {
+    early.has(id) == (position(order, id) <= position(order, child))
+      and late.has(id) == (position(order, id) <= position(order, node))
+  }
+
+  unfold is_nested(nodes, order)
+  prove every id in 0..nodes.size {
+    is_held(nodes, early, id)
+      == if nodes[id].parent == node {
+        position(order, id) <= position(order, child)
+      } else {
+        id != node and is_held(nodes, late, id)
+      }
+  }
+
+  sum_differs_at(
+    range_list(0, nodes.size),
+    node,
+    id => (if is_held(nodes, late, id) { nodes[id].size } else { 0 })
+      + (if nodes[id].parent == node and position(order, id) <= position(order, child) {
+        nodes[id].size
+      } else {
+        0
+      }),
+    id => if is_held(nodes, early, id) { nodes[id].size } else { 0 },
+  )
+}
+
+proof fn memory_of_own_step(tree: Tree, order: [Int], node: Int) {
+  spec nodes = tree.nodes
+
+  require is_valid_order(nodes, order), 0 <= node < nodes.size
+
+  claim memory_during(nodes, order, position(order, node))
+    == memory_after(nodes, order, node) + size_of_children(nodes, node) + nodes[node].scratch
+
+  positions(nodes, order)
+  held_after_a_step(nodes, order, position(order, node))
+}
+
+proof fn only_the_root_is_left(tree: Tree, order: [Int]) {
+  spec nodes = tree.nodes
+
+  require is_valid_order(nodes, order)
+
+  claim memory_after(nodes, order, tree.root) == nodes[tree.root].size
+
+  positions(nodes, order)
+  root_is_above_all(tree, order[order.size - 1])
+  top_runs_last(tree, order, order[order.size - 1], tree.root)
+  prove order[..position(order, tree.root) + 1] == order
+  prove every id in 0..nodes.size { is_held(nodes, order, id) == (id == tree.root) }
+  size_of_one(nodes, tree.root)
+}
+
+// Of the first few in a list, the index of the one that runs last.
+spec fn last_to_run(order: [Int], list: [Int], end: Int) -> Int {
+  require 0 <= end < list.size
+  decreases end
+  claim 0 <= result <= end
+  claim every i in 0..end + 1 { position(order, list[i]) <= position(order, list[result]) }
+
+  if end == 0 { return 0 }
+  other = last_to_run(order, list, end - 1)
+  if position(order, list[end]) > position(order, list[other]) { end } else { other }
+}
+
+// Say that a child sets its parent's peak. Of that child and those listed before it, the last to
+// run has all their results under it, and drops at least as far. So it needs at least as much.
+proof fn summit_is_reached(
+  tree: Tree,
+  children: [List<Int>],
+  peaks: [Int],
+  order: [Int],
+  top: Int,
+) {
+  spec nodes = tree.nodes
+
+  require are_planned(nodes, children, peaks), is_valid_order(nodes, order), is_nested(nodes, order)
+  require 0 <= top < nodes.size
+  decreases position(order, top)
+
+  claim any at in 0..order.size {
+    is_in_branch(nodes, order[at], top)
+      and memory_during(nodes, order, at) >= summit(nodes, peaks, order, top)
+  }
+
+  positions(nodes, order)
+  spec list = children[top]
+  prove lists_children(nodes, list, top) and is_planned(nodes, peaks, list, top, peaks[top])
+  if range_list(0, list.size).first_where(at => need(nodes, peaks, list, at) == peaks[top])
+      is some(end) {
+    spec child = list[last_to_run(order, list, end)]
+    size_by_number(nodes, list[..end + 1])
+    prove size_of(nodes, list[..end + 1]) <= inputs_by(nodes, order, top, position(order, child))
+    memory_after_a_child(tree, order, child, top)
+    prove summit(nodes, peaks, order, child) >= summit(nodes, peaks, order, top)
+    summit_is_reached(tree, children, peaks, order, child)
+    prove every id in order {
+      if is_in_branch(nodes, id, child) { is_in_branch(nodes, id, top) }
+    } by {
+      branch_of_child(tree, id, child, top)
+    }
+  } else {
+    memory_of_own_step(tree, order, top)
+    branch_by_parent(tree, top, top)
+    prove memory_during(nodes, order, position(order, top)) >= summit(nodes, peaks, order, top)
+  }
+}
+
+// In the planner's order, each branch's summit is at most its parent's.
+proof fn summit_is_not_passed(
+  tree: Tree,
+  children: [List<Int>],
+  peaks: [Int],
+  order: [Int],
+  node: Int,
+  top: Int,
+) {
+  spec nodes = tree.nodes
+
+  require are_planned(nodes, children, peaks), is_valid_order(nodes, order), is_nested(nodes, order)
+  require keeps_sibling_order(children, order), is_in_branch(nodes, node, top)
+  decreases order.size - position(order, node)
+
+  claim memory_during(nodes, order, position(order, node)) <= summit(nodes, peaks, order, node)
+  claim summit(nodes, peaks, order, node) <= summit(nodes, peaks, order, top)
+
+  positions(nodes, order)
+  top_runs_last(tree, order, node, top)
+  memory_of_own_step(tree, order, node)
+  prove is_planned(nodes, peaks, children[node], node, peaks[node])
+  branch_by_parent(tree, node, top)
+  if node != top and nodes[node].parent is some(parent) {
+    spec list = children[parent]
+    prove lists_children(nodes, list, parent)
+      and is_planned(nodes, peaks, list, parent, peaks[parent])
+    if list.find(node) is some(at) {
+      size_by_number(nodes, list[..at + 1])
+      prove every id in 0..nodes.size {
+        list[..at + 1].has(id)
+          == (nodes[id].parent == parent and position(order, id) <= position(order, node))
+      }
+
+      prove size_of(nodes, list[..at + 1]) == inputs_by(nodes, order, parent, position(order, node))
+      prove need(nodes, peaks, list, at) <= peaks[parent]
+    }
+
+    memory_after_a_child(tree, order, node, parent)
+    summit_is_not_passed(tree, children, peaks, order, parent, top)
+  }
+}
+
+proof fn no_branch_order_is_better(tree: Tree, children: [List<Int>], peaks: [Int], order: [Int]) {
+  spec nodes = tree.nodes
+
+  require are_planned(nodes, children, peaks), is_valid_order(nodes, order)
+  require is_branch_at_a_time(nodes, order), keeps_sibling_order(children, order)
+
+  claim every at in 0..order.size {
+    is_branch_lower_bound(nodes, memory_during(nodes, order, at))
+  }
+
+  positions(nodes, order)
+  branch_at_a_time_is_nested(tree, order)
+  only_the_root_is_left(tree, order)
+  prove every at in 0..order.size { memory_during(nodes, order, at) <= peaks[tree.root] } by {
+    root_is_above_all(tree, order[at])
+    summit_is_not_passed(tree, children, peaks, order, order[at], tree.root)
+  }
+
+  prove every other: List<Int> {
+    if is_valid_order(nodes, other) and is_branch_at_a_time(nodes, other) {
+      any at in 0..other.size { memory_during(nodes, other, at) >= peaks[tree.root] }
+    }
+  } by {
+    branch_at_a_time_is_nested(tree, other)
+    only_the_root_is_left(tree, other)
+    summit_is_reached(tree, children, peaks, other, tree.root)
+  }
+}
