@@ -6,7 +6,9 @@ import ./src/bound
 import ./src/branches
 import ./src/liu
 import ./src/plan
-import ./src/rules { is_branch_at_a_time, is_branch_lower_bound, is_lower_bound, is_valid_order }
+import ./src/rules {
+  is_branch_at_a_time, is_branch_lower_bound, is_lower_bound, is_valid_order, runs_branches_in_turn,
+}
 import ./src/tree as trees
 
 pub type Amount = trees.Amount
@@ -35,6 +37,7 @@ pub fn best_branch_plan(tree: Tree) -> Plan {
   claim result.is_sound(tree.nodes)
   claim is_branch_at_a_time(tree.nodes, result.order())
   claim is_branch_lower_bound(tree.nodes, result.peak)
+  claim runs_branches_in_turn(tree.nodes, result.order())
   claim never panics
   claim terminates
 

@@ -3,10 +3,10 @@
 part proofs/best_branches, proofs/peaks, proofs/postorder
 
 import ./rules {
-  branch_by_parent, branch_of_child, held_after, held_after_a_step, is_held, is_branch_lower_bound,
-  memory_after, memory_during, root_is_above_all, room_for, room_for_a_step, size_of_children,
-  size_of_one, children_are_listed, is_branch_at_a_time, is_in_branch, is_valid_order, position,
-  positions, top_runs_last,
+  branch_by_parent, branch_peak_is_highest, given_back, runs_branches_in_turn, branch_of_child,
+  held_after, held_after_a_step, is_held, is_branch_lower_bound, memory_after, memory_during,
+  root_is_above_all, room_for, room_for_a_step, size_of_children, size_of_one, children_are_listed,
+  is_branch_at_a_time, is_in_branch, is_valid_order, position, positions, top_runs_last,
 }
 import ./tree { Node, Tree }
 
@@ -16,6 +16,7 @@ pub fn best_order(tree: Tree) -> List<Int> {
     is_branch_lower_bound(tree.nodes, memory_during(tree.nodes, result, at))
   }
 
+  claim runs_branches_in_turn(tree.nodes, result)
   claim never panics
   claim terminates
 
@@ -27,6 +28,9 @@ pub fn best_order(tree: Tree) -> List<Int> {
       is_planned(tree.nodes, peaks, children[id], id, peaks[id])
     }
 
+    invariant every id in tree.bottom_up[at..] { children[id] == tree.children[id] }
+
+    proof positions(tree.nodes, tree.bottom_up)
     spec earlier = children
     peak = plan_branch(tree, peaks, edit children[node], node)
     proof branch_is_added(tree, at, earlier, peaks, children[node], peak)
@@ -35,17 +39,20 @@ pub fn best_order(tree: Tree) -> List<Int> {
 
   order = postorder(tree, children)
   proof no_branch_order_is_better(tree, children, peaks, order)
+  proof branches_run_in_turn(tree, children, peaks, order)
   order
 }
 
 // Puts a node's children in their best order, given their branches' peaks, and returns its own.
 fn plan_branch(tree: Tree, peaks: [Int], edit children: List<Int>, node: Int) -> Int {
   proved require 0 <= node < tree.nodes.size, peaks.size == tree.nodes.size
-  proved require lists_children(tree.nodes, children, node)
+  proved require children == tree.children[node]
   proved require every child in children { 0 <= peaks[child] <= room_for(tree.nodes, child) }
   claim lists_children(tree.nodes, children, node)
   claim is_planned(tree.nodes, peaks, children, node, result)
   claim never panics
+
+  proof children_are_listed(tree.nodes, node)
 
   // Each finished branch's result is held during all the later ones. So the branch that gives
   // back the most between its peak and its end goes first, while the least is held.

@@ -102,6 +102,34 @@ pub spec fn memory_after(nodes: [Node], order: [Int], node: Int) -> Int {
   held_after(nodes, order[..min(position(order, node) + 1, order.size)])
 }
 
+// The most memory that's in use during a branch's steps, among the first few of an order.
+spec fn branch_peak(nodes: [Node], order: [Int], top: Int, count: Int) -> Int {
+  decreases count
+
+  if not 0 < count <= order.size { return 0 }
+  earlier = branch_peak(nodes, order, top, count - 1)
+  if not is_in_branch(nodes, order[count - 1], top) { return earlier }
+  max(earlier, memory_during(nodes, order, count - 1))
+}
+
+// How far memory falls from the peak of a branch's steps to the end of its last.
+pub spec fn given_back(nodes: [Node], order: [Int], top: Int) -> Int {
+  branch_peak(nodes, order, top, order.size) - memory_after(nodes, order, top)
+}
+
+// Of two branches with one parent, the one that gives back more runs first, or if they tie, the one
+// with the lower number.
+pub spec fn runs_branches_in_turn(nodes: [Node], order: [Int]) -> Bool {
+  every high in 0..nodes.size {
+    every low in 0..high {
+      if nodes[low].parent == nodes[high].parent {
+        (position(order, low) < position(order, high))
+          == (given_back(nodes, order, low) >= given_back(nodes, order, high))
+      }
+    }
+  }
+}
+
 // Whether every valid order has a step that needs at least this much memory.
 pub spec fn is_lower_bound(nodes: [Node], bound: Int) -> Bool {
   every order: List<Int> {

@@ -247,3 +247,59 @@ proof fn no_branch_order_is_better(tree: Tree, children: [List<Int>], peaks: [In
     summit_is_reached(tree, children, peaks, other, tree.root)
   }
 }
+
+proof fn drop_is_given_back(
+  tree: Tree,
+  children: [List<Int>],
+  peaks: [Int],
+  order: [Int],
+  top: Int,
+) {
+  spec nodes = tree.nodes
+
+  require are_planned(nodes, children, peaks), is_valid_order(nodes, order), is_nested(nodes, order)
+  require keeps_sibling_order(children, order), 0 <= top < nodes.size
+
+  claim given_back(nodes, order, top) == drop_of(nodes, peaks, top)
+
+  positions(nodes, order)
+  summit_is_reached(tree, children, peaks, order, top)
+  prove every at in 0..order.size {
+    if is_in_branch(nodes, order[at], top) {
+      memory_during(nodes, order, at) <= summit(nodes, peaks, order, top)
+    }
+  } by {
+    summit_is_not_passed(tree, children, peaks, order, order[at], top)
+  }
+
+  branch_peak_is_highest(nodes, order, top, order.size)
+  prove is_planned(nodes, peaks, children[top], top, peaks[top])
+  prove summit(nodes, peaks, order, top) >= 0
+}
+
+proof fn branches_run_in_turn(tree: Tree, children: [List<Int>], peaks: [Int], order: [Int]) {
+  spec nodes = tree.nodes
+
+  require are_planned(nodes, children, peaks), is_valid_order(nodes, order)
+  require is_branch_at_a_time(nodes, order), keeps_sibling_order(children, order)
+
+  claim runs_branches_in_turn(nodes, order)
+
+  branch_at_a_time_is_nested(tree, order)
+  prove every id in 0..nodes.size { given_back(nodes, order, id) == drop_of(nodes, peaks, id) } by {
+    drop_is_given_back(tree, children, peaks, order, id)
+  }
+
+  prove every high in 0..nodes.size {
+    every low in 0..high {
+      if nodes[low].parent == nodes[high].parent {
+        (position(order, low) < position(order, high)) == goes_first(nodes, peaks, low, high)
+      }
+    }
+  } by {
+    if nodes[low].parent is some(parent) {
+      prove lists_children(nodes, children[parent], parent)
+      prove is_planned(nodes, peaks, children[parent], parent, peaks[parent])
+    }
+  }
+}

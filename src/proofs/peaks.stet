@@ -17,15 +17,18 @@ spec fn need(nodes: [Node], peaks: [Int], list: [Int], at: Int) -> Int {
   size_of(nodes, list[..at + 1]) + drop_of(nodes, peaks, list[at])
 }
 
-// Whether a node's children are listed by their drops, and its peak is the most that one of them or
-// its own step needs.
+spec fn goes_first(nodes: [Node], peaks: [Int], a: Int, b: Int) -> Bool {
+  drop_of(nodes, peaks, a) > drop_of(nodes, peaks, b)
+    or (drop_of(nodes, peaks, a) == drop_of(nodes, peaks, b) and a < b)
+}
+
+// Whether a node's children are in order, and its peak is the most that one of them or its own step
+// needs.
 spec fn is_planned(nodes: [Node], peaks: [Int], list: [Int], node: Int, peak: Int) -> Bool {
   if not 0 <= node < nodes.size { return false }
   own = size_of_children(nodes, node) + nodes[node].size + nodes[node].scratch
   (every j in 0..list.size {
-    every i in 0..j {
-      drop_of(nodes, peaks, list[i]) >= drop_of(nodes, peaks, list[j])
-    }
+    every i in 0..j { goes_first(nodes, peaks, list[i], list[j]) }
   })
     and 0 <= own <= peak <= room_for(nodes, node)
     and (every at in 0..list.size { need(nodes, peaks, list, at) <= peak })

@@ -251,3 +251,19 @@ pub proof fn size_of_one(nodes: [Node], node: Int) {
     _ => 0,
   )
 }
+
+pub proof fn branch_peak_is_highest(nodes: [Node], order: [Int], top: Int, count: Int) {
+  require 0 <= count <= order.size
+  decreases count
+
+  spec peak = branch_peak(nodes, order, top, count)
+  claim every at in 0..count {
+    if is_in_branch(nodes, order[at], top) { memory_during(nodes, order, at) <= peak }
+  }
+
+  claim peak == 0 or any at in 0..count {
+    is_in_branch(nodes, order[at], top) and memory_during(nodes, order, at) == peak
+  }
+
+  if count > 0 { branch_peak_is_highest(nodes, order, top, count - 1) }
+}
