@@ -8,7 +8,13 @@
 // Liu rebuilds the list of segments at each node, which takes quadratic time. But a node only
 // changes the end of the list, so here the segments wait in a heap with the last one on top.
 
-import ./tree { Tree }
+part proofs/segments
+
+import ./rules {
+  branch_by_parent, branch_of_child, branches_are_apart, children_are_listed, is_held, is_in_branch,
+  is_valid_order, is_valid_start, position, positions, top_runs_last, what_a_step_holds,
+}
+import ./tree { Node, Tree }
 
 // A run of steps that nothing will come between. Its amounts are relative, so they stay true
 // whatever other branches hold at the time.
@@ -20,6 +26,8 @@ type Segment {
   growth: Int,
   // How far its hill is above its end.
   drop: Int,
+  // All its nodes, in order.
+  steps: ProofOnly<List<Int>>,
 }
 
 // What's remembered of the segment that a node ended, even once it's been joined to a later one.
@@ -33,29 +41,86 @@ type Summit {
 pub data Proposal { order: List<Int>, is_bottleneck: List<Bool> }
 
 pub fn propose(tree: Tree) -> Proposal {
+  claim is_valid_order(tree.nodes, result.order)
+
   var next: List<Int?> = List.filled(tree.nodes.size, none)
   var segments = List.filled_by(tree.nodes.size, _ => Heap<Segment>())
   var summits = List.filled(tree.nodes.size, Summit {})
-  for node in tree.bottom_up {
-    var earlier = Heap<Segment>()
-    for child in tree.children[node] { merge(edit earlier, replace(edit segments[child], Heap())) }
+  for at, node in tree.bottom_up {
+    invariant are_pools(tree, next, segments, tree.bottom_up[..at])
 
-    // The root has no other branch to make way for, so it joins everything into one segment.
-    var ending = single_step(tree, node)
-    while earlier.peek() is some(previous) and (node == tree.root or hides(ending, previous)) {
-      if is_lower(ending, previous) { summits[node].source_drop = previous.drop }
-      next[previous.last] = ending.first
-      ending = joined(previous, ending)
-      earlier.pop(runs_later)
-    }
-
-    summits[node].drop = ending.drop
-    earlier.push(ending, runs_later)
-    segments[node] = earlier
+    spec old_next = next
+    spec old_segments = segments
+    proof children_are_ready(tree, next, segments, at)
+    var pool = gather(tree, edit segments, node)
+    proof gathered_can_be_joined(tree, next, old_segments, node, pool.items())
+    summits[node] = add_step(tree, edit next, edit pool, node)
+    segments[node] = pool
+    proof pool_is_added(tree, at, old_next, next, old_segments, segments)
   }
 
+  proof root_has_a_valid_order(tree, next, segments)
   whole = segments[tree.root].peek() else panic("the root ends a segment")
-  Proposal { order: follow(next, whole.first), is_bottleneck: find_bottlenecks(tree, summits) }
+  Proposal { order: follow(next, whole), is_bottleneck: find_bottlenecks(tree, summits) }
+}
+
+// Moves the segments of a node's children into one heap.
+fn gather(tree: Tree, edit segments: List<Heap<Segment>>, node: Int) -> Heap<Segment> {
+  proved require 0 <= node < tree.nodes.size, segments.size == tree.nodes.size
+  proved require every child in tree.children[node] { is_heap(segments[child].items(), runs_later) }
+  claim is_heap(result.items(), runs_later)
+  claim is_permutation(result.items(), gathered(old segments, tree.children[node]))
+  claim segments.size == tree.nodes.size and every id in 0..segments.size {
+    tree.nodes[id].parent == node or identical(segments[id], (old segments)[id])
+  }
+
+  proof children_are_listed(tree.nodes, node)
+  var pool = Heap<Segment>()
+  for at, child in tree.children[node] {
+    invariant is_heap(pool.items(), runs_later)
+    invariant is_permutation(pool.items(), gathered(old segments, tree.children[node][..at]))
+    invariant segments.size == tree.nodes.size and every id in 0..segments.size {
+      tree.children[node][..at].has(id) or identical(segments[id], (old segments)[id])
+    }
+
+    merge(edit pool, replace(edit segments[child], Heap()))
+  }
+
+  pool
+}
+
+// Adds a node's own step to its children's segments, joined to those that it hides.
+fn add_step(tree: Tree, edit next: List<Int?>, edit pool: Heap<Segment>, node: Int) -> Summit {
+  proved require is_heap(pool.items(), runs_later), is_ready(tree, next, pool.items(), node)
+  claim is_heap(pool.items(), runs_later) and is_finished(tree, next, pool.items(), node)
+  claim differs_only_in(tree.nodes, next, old next, node)
+
+  var ending = single_step(tree, node), source_drop: Int? = none
+  proof join_starts(tree, next, pool.items(), node, ending)
+
+  // The root has no other branch to make way for, so it joins everything into one segment.
+  while pool.peek() is some(previous) and (node == tree.root or hides(ending, previous)) {
+    invariant is_heap(pool.items(), runs_later)
+      and is_joining(tree, next, pool.items(), node, ending)
+    invariant differs_only_in(tree.nodes, next, old next, node)
+    decreases pool.size
+
+    spec old_next = next
+    spec old_pool = pool.items()
+    spec later = ending
+    if is_lower(ending, previous) { source_drop = previous.drop }
+    next[previous.last] = ending.first
+    ending = joined(previous, ending)
+    pool.pop(runs_later)
+    proof top_drops_least(old_pool)
+    proof join_goes_on(tree, old_next, old_pool, pool.items(), node, later, ending)
+  }
+
+  spec rest = pool.items()
+  proof top_drops_least(rest)
+  pool.push(ending, runs_later)
+  proof join_ends(tree, next, rest, pool.items(), node, ending)
+  Summit { drop: ending.drop, source_drop }
 }
 
 // Traces the root's hill back to the steps that cause it. A hill that came from a segment stands on
@@ -76,9 +141,20 @@ fn find_bottlenecks(tree: Tree, summits: [Summit]) -> List<Bool> {
   is_bottleneck
 }
 
-fn follow(next: [Int?], first: Int) -> List<Int> {
-  var order: List<Int> = [first]
-  while next[order[order.size - 1]] is some(node) { order.push(node) }
+// Lists a segment's nodes.
+fn follow(next: [Int?], segment: Segment) -> List<Int> {
+  proved require is_linked(next, segment)
+  claim result == segment.steps
+
+  spec count = segment.steps.size
+  var order: List<Int> = [segment.first]
+  while next[order[order.size - 1]] is some(node) {
+    invariant 0 < order.size <= segment.steps.size and order == segment.steps[..order.size]
+    decreases count - order.size
+
+    order.push(node)
+  }
+
   order
 }
 
@@ -91,6 +167,7 @@ fn single_step(tree: Tree, node: Int) -> Segment {
     last: node,
     growth: tree.nodes[node].size - inputs,
     drop: tree.nodes[node].scratch + inputs,
+    steps: proof_only([node]),
   }
 }
 
@@ -111,6 +188,7 @@ fn joined(earlier: Segment, later: Segment) -> Segment {
     last: later.last,
     growth: earlier.growth + later.growth,
     drop: max(earlier.drop - later.growth, later.drop),
+    steps: proof_only(earlier.steps + later.steps),
   }
 }
 
@@ -119,6 +197,16 @@ fn runs_later(a: Segment, b: Segment) -> Bool { (a.drop, b.last) < (b.drop, a.la
 
 // Moving the smaller heap into the larger one means that a segment moves O(log n) times on average.
 fn merge(edit segments: Heap<Segment>, take others: Heap<Segment>) {
+  proved require is_heap(segments.items(), runs_later), is_heap(others.items(), runs_later)
+  claim is_heap(segments.items(), runs_later)
+  claim is_permutation(segments.items(), (old segments).items() + others.items())
+
   if others.size > segments.size { swap(edit segments, edit others) }
-  for segment in others.unordered() { segments.push(segment, runs_later) }
+  spec larger = segments.items()
+  for at, segment in others.unordered() {
+    invariant is_heap(segments.items(), runs_later)
+    invariant is_permutation(segments.items(), larger + others.items()[..at])
+
+    segments.push(segment, runs_later)
+  }
 }

@@ -153,6 +153,48 @@ pub proof fn branch_of_child(tree: Tree, node: Int, child: Int, parent: Int) {
   }
 }
 
+// Two branches that share a node are one inside the other.
+proof fn branches_nest(tree: Tree, node: Int, a: Int, b: Int) {
+  require is_in_branch(tree.nodes, node, a), is_in_branch(tree.nodes, node, b)
+  decreases tree.nodes.size - position(tree.bottom_up, node)
+  claim is_in_branch(tree.nodes, a, b) or is_in_branch(tree.nodes, b, a)
+
+  positions(tree.nodes, tree.bottom_up)
+  top_runs_last(tree, tree.bottom_up, node, a)
+  branch_by_parent(tree, node, a)
+  branch_by_parent(tree, node, b)
+  if node != a and node != b and tree.nodes[node].parent is some(parent) {
+    branches_nest(tree, parent, a, b)
+  }
+}
+
+// Branches share no node if each one's top runs before the other's parent.
+pub proof fn branches_are_apart(tree: Tree, node: Int, a: Int, b: Int) {
+  spec order = tree.bottom_up
+
+  require is_in_branch(tree.nodes, node, a),
+    0 <= a < tree.nodes.size,
+    0 <= b < tree.nodes.size,
+    a != b
+  require if tree.nodes[a].parent is some(parent) { position(order, b) < position(order, parent) }
+  require if tree.nodes[b].parent is some(parent) { position(order, a) < position(order, parent) }
+
+  claim not is_in_branch(tree.nodes, node, b)
+
+  if is_in_branch(tree.nodes, node, b) {
+    branches_nest(tree, node, a, b)
+    branch_by_parent(tree, a, b)
+    branch_by_parent(tree, b, a)
+    if is_in_branch(tree.nodes, a, b) and tree.nodes[a].parent is some(parent) {
+      top_runs_last(tree, order, parent, b)
+    }
+
+    if is_in_branch(tree.nodes, b, a) and tree.nodes[b].parent is some(parent) {
+      top_runs_last(tree, order, parent, a)
+    }
+  }
+}
+
 // What an Int has room for, beside all the results outside a branch. The planners' amounts for a
 // branch stay within this, which is why they don't overflow.
 pub spec fn room_for(nodes: [Node], top: Int) -> Int {
