@@ -8,10 +8,11 @@
 // Liu rebuilds the list of segments at each node, which takes quadratic time. But a node only
 // changes the end of the list, so here the segments wait in a heap with the last one on top.
 
-part proofs/segments
+part proofs/amounts, proofs/segments
 
 import ./rules {
-  branch_by_parent, branch_of_child, branches_are_apart, children_are_listed, is_held, is_in_branch,
+  branch_by_parent, held_after, held_after_a_step, memory_during, room_for, room_for_a_step,
+  size_of_children, branch_of_child, branches_are_apart, children_are_listed, is_held, is_in_branch,
   is_valid_order, is_valid_start, position, positions, top_runs_last, what_a_step_holds,
 }
 import ./tree { Node, Tree }
@@ -42,21 +43,26 @@ pub data Proposal { order: List<Int>, is_bottleneck: List<Bool> }
 
 pub fn propose(tree: Tree) -> Proposal {
   claim is_valid_order(tree.nodes, result.order)
+  claim never panics
+  claim terminates
 
   var next: List<Int?> = List.filled(tree.nodes.size, none)
   var segments = List.filled_by(tree.nodes.size, _ => Heap<Segment>())
   var summits = List.filled(tree.nodes.size, Summit {})
   for at, node in tree.bottom_up {
     invariant are_pools(tree, next, segments, tree.bottom_up[..at])
+    invariant are_measured(tree.nodes, segments, tree.bottom_up[..at]) and summits.size == next.size
 
     spec old_next = next
     spec old_segments = segments
     proof children_are_ready(tree, next, segments, at)
     var pool = gather(tree, edit segments, node)
     proof gathered_can_be_joined(tree, next, old_segments, node, pool.items())
+    proof gathered_is_measured(tree, old_segments, at, pool.items())
     summits[node] = add_step(tree, edit next, edit pool, node)
     segments[node] = pool
     proof pool_is_added(tree, at, old_next, next, old_segments, segments)
+    proof amounts_are_added(tree, at, old_segments, segments)
   }
 
   proof root_has_a_valid_order(tree, next, segments)
@@ -92,17 +98,24 @@ fn gather(tree: Tree, edit segments: List<Heap<Segment>>, node: Int) -> Heap<Seg
 // Adds a node's own step to its children's segments, joined to those that it hides.
 fn add_step(tree: Tree, edit next: List<Int?>, edit pool: Heap<Segment>, node: Int) -> Summit {
   proved require is_heap(pool.items(), runs_later), is_ready(tree, next, pool.items(), node)
+  proved require are_inputs_measured(tree.nodes, pool.items(), node)
   claim is_heap(pool.items(), runs_later) and is_finished(tree, next, pool.items(), node)
   claim differs_only_in(tree.nodes, next, old next, node)
+  claim is_branch_measured(tree.nodes, pool.items(), node)
+  claim never panics
+  claim terminates
 
+  proof room_for_a_step(tree, node)
   var ending = single_step(tree, node), source_drop: Int? = none
   proof join_starts(tree, next, pool.items(), node, ending)
+  proof step_is_measured(tree.nodes, ending, node)
 
   // The root has no other branch to make way for, so it joins everything into one segment.
   while pool.peek() is some(previous) and (node == tree.root or hides(ending, previous)) {
     invariant is_heap(pool.items(), runs_later)
       and is_joining(tree, next, pool.items(), node, ending)
     invariant differs_only_in(tree.nodes, next, old next, node)
+    invariant is_join_measured(tree.nodes, pool.items(), node, ending)
     decreases pool.size
 
     spec old_next = next
@@ -114,28 +127,31 @@ fn add_step(tree: Tree, edit next: List<Int?>, edit pool: Heap<Segment>, node: I
     pool.pop(runs_later)
     proof top_drops_least(old_pool)
     proof join_goes_on(tree, old_next, old_pool, pool.items(), node, later, ending)
+    proof join_is_measured(tree.nodes, old_pool, pool.items(), node, later, ending)
   }
 
   spec rest = pool.items()
   proof top_drops_least(rest)
   pool.push(ending, runs_later)
   proof join_ends(tree, next, rest, pool.items(), node, ending)
+  proof end_is_measured(tree.nodes, rest, pool.items(), node, ending)
   Summit { drop: ending.drop, source_drop }
 }
 
 // Traces the root's hill back to the steps that cause it. A hill that came from a segment stands on
 // the valleys of all those that drop at least as far, so each of those is traced in turn.
 fn find_bottlenecks(tree: Tree, summits: [Summit]) -> List<Bool> {
+  proved require summits.size == tree.nodes.size
+  claim result.size == tree.nodes.size
+
   var is_bottleneck = List.filled(tree.nodes.size, false)
-  var stack: List<(Int, Int)> = [(tree.root, 0)]
-  while stack.pop() is some((node, least_drop)) {
+  var drops_below: List<Int?> = List.filled(tree.nodes.size, none)
+  for node in reverse tree.bottom_up {
+    wanted: Int? = if tree.nodes[node].parent is some(parent) { drops_below[parent] } else { 0 }
+    least_drop = wanted else continue
     summit = summits[node]
-    drop_below: Int? = if summit.drop >= least_drop { summit.source_drop } else { least_drop }
-    if drop_below is some(drop) {
-      for child in tree.children[node] { stack.push((child, drop)) }
-    } else {
-      is_bottleneck[node] = true
-    }
+    drops_below[node] = if summit.drop >= least_drop { summit.source_drop } else { least_drop }
+    is_bottleneck[node] = drops_below[node] is none
   }
 
   is_bottleneck
