@@ -42,7 +42,7 @@ type Summit {
 pub data Proposal { order: List<Int>, is_bottleneck: List<Bool> }
 
 pub fn propose(tree: Tree) -> Proposal {
-  claim is_valid_order(tree.nodes, result.order)
+  claim is_valid_order(tree.nodes, result.order) and result.is_bottleneck.size == tree.nodes.size
   claim never panics
   claim terminates
 

@@ -2,11 +2,11 @@
 
 part of bound
 
-spec fn valley_of(floors: [Floor?], node: Int) -> Int {
+pub spec fn valley_of(floors: [Floor?], node: Int) -> Int {
   if 0 <= node < floors.size and floors[node] is some(floor) { floor.valley } else { 0 }
 }
 
-spec fn valleys_of_children(nodes: [Node], floors: [Floor?], node: Int) -> Int {
+pub spec fn valleys_of_children(nodes: [Node], floors: [Floor?], node: Int) -> Int {
   range_list(0, nodes.size)
     .sum(id => if nodes[id].parent == node { valley_of(floors, id) } else { 0 })
 }
@@ -162,7 +162,7 @@ proof fn root_hill_is_reached(tree: Tree, floors: [Floor?], order: [Int]) {
   }
 }
 
-proof fn children_add_up(tree: Tree, floors: [Floor?], node: Int) {
+pub proof fn children_add_up(tree: Tree, floors: [Floor?], node: Int) {
   require 0 <= node < tree.nodes.size
   claim tree.children[node].sum(id => valley_of(floors, id))
     == valleys_of_children(tree.nodes, floors, node)
