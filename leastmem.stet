@@ -50,6 +50,8 @@ pub fn best_plan(tree: Tree) -> Plan {
   claim result.is_sound(tree.nodes)
   claim is_lower_bound(tree.nodes, result.peak)
   claim result == best_branch_plan(tree) or result.peak < best_branch_plan(tree).peak
+  claim never panics
+  claim terminates
 
   proposal = liu.propose(tree)
   interleaved = replay_own(tree, proposal.order)
@@ -63,8 +65,8 @@ pub fn best_plan(tree: Tree) -> Plan {
 
 // An invalid order from one of our own planners is a bug, and not the caller's failure.
 fn replay_own(tree: Tree, order: [Int]) -> Plan {
-  claim is_valid_order(tree.nodes, order) and result.is_sound(tree.nodes)
-  claim result.is_replay_of(tree.nodes, order)
+  proved require is_valid_order(tree.nodes, order)
+  claim result.is_sound(tree.nodes) and result.is_replay_of(tree.nodes, order)
 
   plan.replay(tree, order) catch e { panic("a planner made an invalid order: {e}") }
 }

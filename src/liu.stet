@@ -8,8 +8,11 @@
 // Liu rebuilds the list of segments at each node, which takes quadratic time. But a node only
 // changes the end of the list, so here the segments wait in a heap with the last one on top.
 
-part proofs/amounts, proofs/segments
+part proofs/amounts, proofs/bottlenecks, proofs/segments
 
+import ./bound {
+  Floor, are_exact, children_add_up, is_exact, is_reached_by, valley_of, valleys_of_children,
+}
 import ./rules {
   branch_by_parent, held_after, held_after_a_step, memory_during, room_for, room_for_a_step,
   size_of_children, branch_of_child, branches_are_apart, children_are_listed, is_held, is_in_branch,
@@ -43,15 +46,25 @@ pub data Proposal { order: List<Int>, is_bottleneck: List<Bool> }
 
 pub fn propose(tree: Tree) -> Proposal {
   claim is_valid_order(tree.nodes, result.order) and result.is_bottleneck.size == tree.nodes.size
+
+  // No step needs more than the lower bound that its bottlenecks give.
+  claim every at in 0..result.order.size {
+    is_reached_by(tree, result.is_bottleneck, memory_during(tree.nodes, result.order, at))
+  }
+
   claim never panics
   claim terminates
 
   var next: List<Int?> = List.filled(tree.nodes.size, none)
   var segments = List.filled_by(tree.nodes.size, _ => Heap<Segment>())
   var summits = List.filled(tree.nodes.size, Summit {})
+
+  // Each node's heap, as it was before the parent took it.
+  spec var history = segments
   for at, node in tree.bottom_up {
     invariant are_pools(tree, next, segments, tree.bottom_up[..at])
     invariant are_measured(tree.nodes, segments, tree.bottom_up[..at]) and summits.size == next.size
+    invariant is_history(tree, history, segments, summits, tree.bottom_up[..at])
 
     spec old_next = next
     spec old_segments = segments
@@ -59,15 +72,21 @@ pub fn propose(tree: Tree) -> Proposal {
     var pool = gather(tree, edit segments, node)
     proof gathered_can_be_joined(tree, next, old_segments, node, pool.items())
     proof gathered_is_measured(tree, old_segments, at, pool.items())
-    summits[node] = add_step(tree, edit next, edit pool, node)
+    spec inputs = pool.items()
+    summit = add_step(tree, edit next, edit pool, node)
     segments[node] = pool
+    proof history_is_added(tree, at, history, old_segments, segments, summits, inputs, summit)
+    spec history = history.with_item_at(node, segments[node])
+    summits[node] = summit
     proof pool_is_added(tree, at, old_next, next, old_segments, segments)
     proof amounts_are_added(tree, at, old_segments, segments)
   }
 
   proof root_has_a_valid_order(tree, next, segments)
   whole = segments[tree.root].peek() else panic("the root ends a segment")
-  Proposal { order: follow(next, whole), is_bottleneck: find_bottlenecks(tree, summits) }
+  is_bottleneck = find_bottlenecks(tree, summits)
+  proof peak_meets_the_bound(tree, history, segments, summits, is_bottleneck)
+  Proposal { order: follow(next, whole), is_bottleneck }
 }
 
 // Moves the segments of a node's children into one heap.
@@ -102,6 +121,7 @@ fn add_step(tree: Tree, edit next: List<Int?>, edit pool: Heap<Segment>, node: I
   claim is_heap(pool.items(), runs_later) and is_finished(tree, next, pool.items(), node)
   claim differs_only_in(tree.nodes, next, old next, node)
   claim is_branch_measured(tree.nodes, pool.items(), node)
+  claim is_summit(tree, node, (old pool).items(), pool.items(), result)
   claim never panics
   claim terminates
 
@@ -116,6 +136,8 @@ fn add_step(tree: Tree, edit next: List<Int?>, edit pool: Heap<Segment>, node: I
       and is_joining(tree, next, pool.items(), node, ending)
     invariant differs_only_in(tree.nodes, next, old next, node)
     invariant is_join_measured(tree.nodes, pool.items(), node, ending)
+    invariant is_rest_of(pool.items(), (old pool).items())
+    invariant is_source(tree, node, (old pool).items(), ending.drop, source_drop)
     decreases pool.size
 
     spec old_next = next
@@ -127,6 +149,7 @@ fn add_step(tree: Tree, edit next: List<Int?>, edit pool: Heap<Segment>, node: I
     pool.pop(runs_later)
     proof top_drops_least(old_pool)
     proof join_goes_on(tree, old_next, old_pool, pool.items(), node, later, ending)
+    proof top_is_taken(tree.nodes, (old pool).items(), old_pool, pool.items(), node, later)
     proof join_is_measured(tree.nodes, old_pool, pool.items(), node, later, ending)
   }
 
@@ -135,7 +158,9 @@ fn add_step(tree: Tree, edit next: List<Int?>, edit pool: Heap<Segment>, node: I
   pool.push(ending, runs_later)
   proof join_ends(tree, next, rest, pool.items(), node, ending)
   proof end_is_measured(tree.nodes, rest, pool.items(), node, ending)
-  Summit { drop: ending.drop, source_drop }
+  summit = Summit { drop: ending.drop, source_drop }
+  proof summit_is_made(tree, node, (old pool).items(), rest, pool.items(), ending, summit)
+  summit
 }
 
 // Traces the root's hill back to the steps that cause it. A hill that came from a segment stands on
@@ -143,10 +168,20 @@ fn add_step(tree: Tree, edit next: List<Int?>, edit pool: Heap<Segment>, node: I
 fn find_bottlenecks(tree: Tree, summits: [Summit]) -> List<Bool> {
   proved require summits.size == tree.nodes.size
   claim result.size == tree.nodes.size
+  claim any drops_below: List<Int?> { are_traced(tree.nodes, summits, drops_below, result) }
 
   var is_bottleneck = List.filled(tree.nodes.size, false)
   var drops_below: List<Int?> = List.filled(tree.nodes.size, none)
-  for node in reverse tree.bottom_up {
+  proof positions(tree.nodes, tree.bottom_up)
+  for at, node in reverse tree.bottom_up {
+    invariant every id in 0..tree.nodes.size {
+      if position(tree.bottom_up, id) >= at {
+        is_traced(tree.nodes, summits, drops_below, is_bottleneck, id)
+      } else {
+        drops_below[id] is none and not is_bottleneck[id]
+      }
+    }
+
     wanted: Int? = if tree.nodes[node].parent is some(parent) { drops_below[parent] } else { 0 }
     least_drop = wanted else continue
     summit = summits[node]
@@ -154,6 +189,7 @@ fn find_bottlenecks(tree: Tree, summits: [Summit]) -> List<Bool> {
     is_bottleneck[node] = drops_below[node] is none
   }
 
+  prove are_traced(tree.nodes, summits, drops_below, is_bottleneck)
   is_bottleneck
 }
 
