@@ -2,6 +2,10 @@
 
 pub module
 
+// These cover all of the package's code, including any call that's added later.
+must not panic
+must terminate
+
 import ./src/bound
 import ./src/branches
 import ./src/liu
@@ -55,6 +59,8 @@ pub fn best_plan(tree: Tree) -> Plan {
 
   proposal = liu.propose(tree)
   interleaved = replay_own(tree, proposal.order)
+
+  // Meeting the bound is what shows that no order is better. It's proved that it always does.
   if interleaved.peak != bound.lower_bound(tree, proposal.order, proposal.is_bottleneck) {
     panic("Liu's method made a plan that doesn't meet its lower bound")
   }

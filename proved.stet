@@ -17,6 +17,21 @@ pub proof fn no_branch_replay_peaks_lower(tree: Tree, order: List<Int>) {
   claim if replay(tree, order) returns theirs { best_branch_plan(tree).peak <= theirs.peak }
 }
 
+// Allowing branches to interleave never costs memory.
+pub proof fn overall_is_never_worse(tree: Tree) {
+  claim best_plan(tree).peak <= best_branch_plan(tree).peak
+}
+
+// A caller is never made to interleave branches if some order that doesn't would do as well.
+pub proof fn interleaving_always_pays(tree: Tree, order: List<Int>) {
+  require is_branch_at_a_time(tree.nodes, order)
+  claim if replay(tree, order) returns theirs and best_plan(tree) returns ours {
+    ours.peak < theirs.peak or is_branch_at_a_time(tree.nodes, ours.order())
+  }
+
+  no_branch_replay_peaks_lower(tree, order)
+}
+
 // A step never needs a result that hasn't been made yet, or that was already freed.
 pub proof fn inputs_are_there(tree: Tree, plan: Plan, at: Int, child: Int) {
   require plan.is_sound(tree.nodes), 0 <= at < plan.steps.size, 0 <= child < tree.nodes.size
