@@ -40,10 +40,13 @@ pub fn lower_bound(tree: Tree, order: [Int], is_bottleneck: [Bool]) -> Int {
   for at, node in order {
     // Each floor so far follows from its node's own step, or from its children's floors.
     invariant every id in order[..at] { is_justified(tree.nodes, floors, id, floors[id]) }
+
+    // It's as high as the bottlenecks allow.
     invariant every id in order[..at] {
       is_exact(tree.nodes, is_bottleneck, floors, id, floors[id])
     }
 
+    // It's within what its branch could ever hold, so no sum overflows.
     invariant every id, floor in floors { fits(tree.nodes, id, floor) }
 
     proof room_for_a_step(tree, node)

@@ -3,10 +3,10 @@
 part proofs/best_branches, proofs/peaks, proofs/postorder
 
 import ./rules {
-  branch_by_parent, branch_peak_is_highest, given_back, runs_branches_in_turn, branch_of_child,
-  held_after, held_after_a_step, is_held, is_branch_lower_bound, memory_after, memory_during,
-  root_is_above_all, room_for, room_for_a_step, size_of_children, size_of_one, children_are_listed,
-  is_branch_at_a_time, is_in_branch, is_valid_order, position, positions, top_runs_last,
+  branch_by_parent, branch_of_child, branch_peak_is_highest, children_are_listed, given_back,
+  held_after, held_after_a_step, is_branch_at_a_time, is_branch_lower_bound, is_held, is_in_branch,
+  is_valid_order, memory_after, memory_during, position, positions, room_for, room_for_a_step,
+  root_is_above_all, runs_branches_in_turn, size_of_children, size_of_one, top_runs_last,
 }
 import ./tree { Node, Tree }
 
@@ -31,9 +31,7 @@ pub fn best_order(tree: Tree) -> List<Int> {
     invariant every id in tree.bottom_up[at..] { children[id] == tree.children[id] }
 
     proof positions(tree.nodes, tree.bottom_up)
-    spec earlier = children
     peak = plan_branch(tree, peaks, edit children[node], node)
-    proof branch_is_added(tree, at, earlier, peaks, children[node], peak)
     peaks[node] = peak
   }
 
@@ -83,10 +81,8 @@ fn postorder(tree: Tree, children: [List<Int>]) -> List<Int> {
   claim terminates
 
   var order = List<Int>(), stack: List<Int> = [tree.root]
-  proof walk_starts(tree, children)
   while stack.pop() is some(node) {
     invariant is_walk(tree.nodes, order, stack) and is_in_turn(tree.nodes, children, order, stack)
-    invariant order.size <= tree.nodes.size
     decreases tree.nodes.size - order.size
 
     proof walk_goes_on(tree, children, order, stack, node)

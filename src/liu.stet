@@ -14,9 +14,9 @@ import ./bound {
   Floor, are_exact, children_add_up, is_exact, is_reached_by, valley_of, valleys_of_children,
 }
 import ./rules {
-  branch_by_parent, held_after, held_after_a_step, memory_during, room_for, room_for_a_step,
-  size_of_children, branch_of_child, branches_are_apart, children_are_listed, is_held, is_in_branch,
-  is_valid_order, is_valid_start, position, positions, top_runs_last, what_a_step_holds,
+  branch_by_parent, branch_of_child, branches_are_apart, children_are_listed, held_after,
+  held_after_a_step, is_held, is_in_branch, is_valid_order, is_valid_start, memory_during, position,
+  positions, room_for, room_for_a_step, size_of_children, top_runs_last, what_a_step_holds,
 }
 import ./tree { Node, Tree }
 
@@ -62,8 +62,13 @@ pub fn propose(tree: Tree) -> Proposal {
   // Each node's heap, as it was before the parent took it.
   spec var history = segments
   for at, node in tree.bottom_up {
+    // Each branch that waits for its parent has a heap of segments, which would run it validly.
     invariant are_pools(tree, next, segments, tree.bottom_up[..at])
+
+    // Those segments' growths and drops are true of their steps.
     invariant are_measured(tree.nodes, segments, tree.bottom_up[..at]) and summits.size == next.size
+
+    // Each summit says how its node's heap came from the children's.
     invariant is_history(tree, history, segments, summits, tree.bottom_up[..at])
 
     spec old_next = next
@@ -102,7 +107,7 @@ fn gather(tree: Tree, edit segments: List<Heap<Segment>>, node: Int) -> Heap<Seg
   proof children_are_listed(tree.nodes, node)
   var pool = Heap<Segment>()
   for at, child in tree.children[node] {
-    invariant is_heap(pool.items(), runs_later)
+    // The pool has just the segments of the children so far.
     invariant is_permutation(pool.items(), gathered(old segments, tree.children[node][..at]))
     invariant segments.size == tree.nodes.size and every id in 0..segments.size {
       tree.children[node][..at].has(id) or identical(segments[id], (old segments)[id])
@@ -134,9 +139,12 @@ fn add_step(tree: Tree, edit next: List<Int?>, edit pool: Heap<Segment>, node: I
   while pool.peek() is some(previous) and (node == tree.root or hides(ending, previous)) {
     invariant is_heap(pool.items(), runs_later)
       and is_joining(tree, next, pool.items(), node, ending)
-    invariant differs_only_in(tree.nodes, next, old next, node)
     invariant is_join_measured(tree.nodes, pool.items(), node, ending)
+
+    // The pool has nothing that the children's segments didn't.
     invariant is_rest_of(pool.items(), (old pool).items())
+
+    // The hill so far is the node's own, or that of a segment which drops by source_drop.
     invariant is_source(tree, node, (old pool).items(), ending.drop, source_drop)
     decreases pool.size
 
@@ -147,14 +155,12 @@ fn add_step(tree: Tree, edit next: List<Int?>, edit pool: Heap<Segment>, node: I
     next[previous.last] = ending.first
     ending = joined(previous, ending)
     pool.pop(runs_later)
-    proof top_drops_least(old_pool)
     proof join_goes_on(tree, old_next, old_pool, pool.items(), node, later, ending)
     proof top_is_taken(tree.nodes, (old pool).items(), old_pool, pool.items(), node, later)
     proof join_is_measured(tree.nodes, old_pool, pool.items(), node, later, ending)
   }
 
   spec rest = pool.items()
-  proof top_drops_least(rest)
   pool.push(ending, runs_later)
   proof join_ends(tree, next, rest, pool.items(), node, ending)
   proof end_is_measured(tree.nodes, rest, pool.items(), node, ending)
@@ -189,7 +195,6 @@ fn find_bottlenecks(tree: Tree, summits: [Summit]) -> List<Bool> {
     is_bottleneck[node] = drops_below[node] is none
   }
 
-  prove are_traced(tree.nodes, summits, drops_below, is_bottleneck)
   is_bottleneck
 }
 
@@ -256,7 +261,6 @@ fn merge(edit segments: Heap<Segment>, take others: Heap<Segment>) {
   if others.size > segments.size { swap(edit segments, edit others) }
   spec larger = segments.items()
   for at, segment in others.unordered() {
-    invariant is_heap(segments.items(), runs_later)
     invariant is_permutation(segments.items(), larger + others.items()[..at])
 
     segments.push(segment, runs_later)

@@ -3,8 +3,8 @@
 part proofs/tree
 
 import ./rules {
-  ancestor, climb_by_parent, climbs_add_up, inputs_fit, is_in_branch, is_on_cycle, is_tree,
-  positions, position, children_are_listed, children_of, is_valid_order, size_of_children,
+  ancestor, children_are_listed, children_of, climb_by_parent, climbs_add_up, inputs_fit,
+  is_in_branch, is_on_cycle, is_tree, is_valid_order, position, positions, size_of_children,
   total_fits,
 }
 
@@ -145,6 +145,7 @@ fn list_bottom_up(nodes: [Node], children: [List<Int>], root: Int) -> List<Int> 
 
   var reached: List<Int> = [root]
   for at in 0..nodes.size {
+    // Just the root and the children of the nodes before this one have been reached, once each.
     invariant is_search(nodes, reached, at)
 
     node = reached.get(at) else fail :cycle(find_cycle(nodes, reached))
@@ -202,9 +203,5 @@ fn check_total(nodes: [Node]) fails TreeError {
   }
 
   var total = scratch
-  for at, node in nodes {
-    invariant total == scratch + nodes[..at].sum(earlier => earlier.size)
-
-    total = total.checked_add(node.size) else fail :too_large
-  }
+  for node in nodes { total = total.checked_add(node.size) else fail :too_large }
 }

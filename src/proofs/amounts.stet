@@ -83,7 +83,6 @@ proof fn gathered_is_measured(tree: Tree, heaps: [Heap<Segment>], at: Int, pool:
   claim are_inputs_measured(nodes, pool, node)
 
   spec children = tree.children[node]
-  what_a_step_holds(nodes, tree.bottom_up, at)
   children_are_listed(nodes, node)
   room_for_a_step(tree, node)
   measures_add_up(nodes, heaps, children, drop_limit(nodes, node) - size_of_children(nodes, node))
@@ -132,26 +131,13 @@ proof fn join_is_measured(
 
   claim is_join_measured(nodes, rest, node, both)
 
-  permutation_has_same_items(rest + [top], pool)
-  permutation_sum(rest + [top], pool, segment => segment.growth)
-  prove every at, segment in rest { identical((rest + [top])[at], segment) }
-  unfold is_measured(nodes, top)
-  unfold is_measured(nodes, later)
   prove every at in 0..both.steps.size {
     height(nodes, both.steps, at) <= both.growth + both.drop
   } by {
-    if at < top.steps.size {
-      prove both.steps[..at] == top.steps[..at]
-      prove height(nodes, both.steps, at) == height(nodes, top.steps, at)
-    } else {
+    if at >= top.steps.size {
       prove both.steps[..at] == top.steps + later.steps[..at - top.steps.size]
-      prove height(nodes, both.steps, at) <= top.growth + later.growth + later.drop by {
-        prove height(nodes, later.steps, at - top.steps.size) <= later.growth + later.drop
-      }
     }
   }
-
-  prove is_measured(nodes, both)
 }
 
 proof fn end_is_measured(
@@ -164,9 +150,6 @@ proof fn end_is_measured(
   require is_join_measured(nodes, rest, node, ending), is_permutation(pool, rest + [ending])
   require rest.size == 0 or ending.growth > 0
   claim is_branch_measured(nodes, pool, node)
-
-  permutation_has_same_items(pool, rest + [ending])
-  permutation_sum(pool, rest + [ending], segment => segment.growth)
 }
 
 proof fn amounts_are_added(
@@ -189,6 +172,4 @@ proof fn amounts_are_added(
   }
 
   claim are_measured(nodes, heaps, order[..at + 1])
-
-  what_a_step_holds(nodes, order, at)
 }

@@ -43,9 +43,7 @@ proof fn branch_at_a_time_is_nested(tree: Tree, order: [Int]) {
   } by {
     if nodes[outer].parent is some(parent) {
       branch_by_parent(tree, parent, parent)
-      branch_by_parent(tree, outer, parent)
       branch_by_parent(tree, inner, parent)
-      prove is_in_branch(nodes, order[position(order, inner)], parent)
       if nodes[inner].parent is some(user) { top_runs_last(tree, order, user, parent) }
     }
   }
@@ -66,12 +64,8 @@ proof fn memory_after_a_child(tree: Tree, order: [Int], child: Int, node: Int) {
   positions(nodes, order)
   spec early = order[..position(order, child) + 1]
   spec late = order[..position(order, node) + 1]
-  prove every id in 0..nodes.size {
-    early.has(id) == (position(order, id) <= position(order, child))
-      and late.has(id) == (position(order, id) <= position(order, node))
-  }
 
-  unfold is_nested(nodes, order)
+  // Outside the node's own branch, the same results are held at both times.
   prove every id in 0..nodes.size {
     is_held(nodes, early, id)
       == if nodes[id].parent == node {
@@ -102,7 +96,6 @@ proof fn memory_of_own_step(tree: Tree, order: [Int], node: Int) {
   claim memory_during(nodes, order, position(order, node))
     == memory_after(nodes, order, node) + size_of_children(nodes, node) + nodes[node].scratch
 
-  positions(nodes, order)
   held_after_a_step(nodes, order, position(order, node))
 }
 
@@ -115,9 +108,6 @@ proof fn only_the_root_is_left(tree: Tree, order: [Int]) {
 
   positions(nodes, order)
   root_is_above_all(tree, order[order.size - 1])
-  top_runs_last(tree, order, order[order.size - 1], tree.root)
-  prove order[..position(order, tree.root) + 1] == order
-  prove every id in 0..nodes.size { is_held(nodes, order, id) == (id == tree.root) }
   size_of_one(nodes, tree.root)
 }
 
@@ -172,7 +162,6 @@ proof fn summit_is_reached(
   } else {
     memory_of_own_step(tree, order, top)
     branch_by_parent(tree, top, top)
-    prove memory_during(nodes, order, position(order, top)) >= summit(nodes, peaks, order, top)
   }
 }
 
@@ -195,9 +184,7 @@ proof fn summit_is_not_passed(
   claim summit(nodes, peaks, order, node) <= summit(nodes, peaks, order, top)
 
   positions(nodes, order)
-  top_runs_last(tree, order, node, top)
   memory_of_own_step(tree, order, node)
-  prove is_planned(nodes, peaks, children[node], node, peaks[node])
   branch_by_parent(tree, node, top)
   if node != top and nodes[node].parent is some(parent) {
     spec list = children[parent]
@@ -242,7 +229,6 @@ proof fn no_branch_order_is_better(tree: Tree, children: [List<Int>], peaks: [In
       any at in 0..other.size { memory_during(nodes, other, at) >= peaks[tree.root] }
     }
   } by {
-    branch_at_a_time_is_nested(tree, other)
     only_the_root_is_left(tree, other)
     summit_is_reached(tree, children, peaks, other, tree.root)
   }
@@ -273,8 +259,6 @@ proof fn drop_is_given_back(
   }
 
   branch_peak_is_highest(nodes, order, top, order.size)
-  prove is_planned(nodes, peaks, children[top], top, peaks[top])
-  prove summit(nodes, peaks, order, top) >= 0
 }
 
 proof fn branches_run_in_turn(tree: Tree, children: [List<Int>], peaks: [Int], order: [Int]) {

@@ -63,13 +63,6 @@ proof fn same_in_any_order(pool: [Segment], other: [Segment]) {
   claim every least_drop: Int {
     left_by(pool, least_drop) == left_by(other, least_drop)
       and has_drop(pool, least_drop) == has_drop(other, least_drop)
-  } by {
-    permutation_has_same_items(pool, other)
-    permutation_sum(pool, other, segment => if segment.drop >= least_drop {
-      segment.growth
-    } else {
-      0
-    })
   }
 }
 
@@ -90,16 +83,6 @@ proof fn top_is_taken(
 
   claim is_rest_of(rest, inputs)
   claim has_drop(inputs, top.drop) and left_by(inputs, top.drop) + ending.growth >= nodes[node].size
-
-  same_in_any_order(rest + [top], pool)
-  unfold is_rest_of(pool, inputs)
-  prove every least_drop: Int { is_covered(rest, inputs, least_drop) } by {
-    prove is_covered(pool, inputs, least_drop)
-    prove is_covered(rest, rest + [top], least_drop)
-  }
-
-  prove is_covered(pool, inputs, top.drop)
-  prove left_by(pool, top.drop) == total_growth(pool)
 }
 
 proof fn summit_is_made(
@@ -117,18 +100,6 @@ proof fn summit_is_made(
   require is_branch_measured(tree.nodes, pool, node)
   require is_source(tree, node, inputs, summit.drop, summit.source_drop)
   claim is_summit(tree, node, inputs, pool, summit)
-
-  same_in_any_order(pool, rest + [ending])
-  permutation_has_same_items(pool, rest + [ending])
-  prove identical((rest + [ending])[rest.size], ending)
-  unfold is_rest_of(rest, inputs)
-  prove every least_drop: Int { left_by(pool, least_drop) <= total_growth(pool) }
-  prove every least_drop: Int {
-    summit.drop >= least_drop or is_covered(pool, inputs, least_drop)
-  } by {
-    prove is_covered(rest, inputs, least_drop)
-    prove summit.drop >= least_drop or is_covered(rest + [ending], rest, least_drop)
-  }
 }
 
 spec fn has_summit(tree: Tree, history: [Heap<Segment>], summits: [Summit], node: Int) -> Bool {
@@ -160,14 +131,6 @@ spec fn is_history(
     }
 }
 
-proof fn gathered_is_the_same(a: [Heap<Segment>], b: [Heap<Segment>], ids: [Int]) {
-  require a.size == b.size, every id in ids { 0 <= id < a.size and identical(a[id], b[id]) }
-  decreases ids.size
-  claim identical(gathered(a, ids), gathered(b, ids))
-
-  if ids.size > 0 { gathered_is_the_same(a, b, ids[..ids.size - 1]) }
-}
-
 proof fn history_is_added(
   tree: Tree,
   at: Int,
@@ -197,13 +160,8 @@ proof fn history_is_added(
   claim is_history(tree, new_history, heaps, new_summits, order[..at + 1])
 
   what_a_step_holds(nodes, order, at)
-  prove every id in order[..at] { has_summit(tree, new_history, new_summits, id) } by {
-    children_are_listed(nodes, id)
-    gathered_is_the_same(history, new_history, tree.children[id])
-  }
 
   children_are_listed(nodes, node)
-  gathered_is_the_same(old_heaps, new_history, tree.children[node])
   summit_in_any_order(
     tree,
     node,
@@ -226,8 +184,6 @@ proof fn summit_in_any_order(
   claim is_summit(tree, node, other, pool, summit)
 
   same_in_any_order(inputs, other)
-  unfold is_summit(tree, node, inputs, pool, summit)
-  unfold is_summit(tree, node, other, pool, summit)
 }
 
 // The least drop that the trace is looking for at a node, if it comes there.
@@ -320,13 +276,9 @@ proof fn floor_is_high_enough(
 
   spec children = tree.children[node]
   spec inputs = gathered(history, children)
-  spec pool = history[node].items()
   prove has_summit(tree, history, summits, node)
     and is_traced(nodes, summits, drops_below, is_bottleneck, node)
   prove is_exact(nodes, is_bottleneck, floors, node, floors[node])
-  unfold is_summit(tree, node, inputs, pool, summits[node])
-  prove left_by(pool, least_drop) <= nodes[node].size
-  prove summits[node].drop >= least_drop or is_covered(pool, inputs, least_drop)
   if drops_below[node] is some(drop) {
     children_add_up(tree, floors, node)
     prove every child in children { stands_for(floors, history, child, drop) } by {
@@ -335,7 +287,6 @@ proof fn floor_is_high_enough(
     }
 
     floors_add_up(floors, history, children, drop)
-    prove valleys_of_children(nodes, floors, node) >= left_by(inputs, drop)
     prove if floors[node] is some(floor) {
       floor.hill >= valleys_of_children(nodes, floors, node) + drop
     } else {
@@ -378,21 +329,9 @@ proof fn peak_meets_the_bound(
   }
 
   spec peak = nodes[tree.root].size + pool[0].drop
-  prove is_held(nodes, tree.bottom_up, tree.root)
-  prove is_branch_measured(nodes, pool, tree.root) and identical(pool, history[tree.root].items())
-  prove every id in 0..nodes.size { has_summit(tree, history, summits, id) }
-  unfold is_summit(
-    tree,
-    tree.root,
-    gathered(history, tree.children[tree.root]),
-    pool,
-    summits[tree.root],
-  )
-  prove summits[tree.root].drop == pool[0].drop
   unfold is_measured(nodes, pool[0])
   prove every at in 0..order.size { memory_during(nodes, order, at) <= peak } by {
     held_is_growth(nodes, order, at)
-    prove height(nodes, order, at) <= peak
   }
 
   prove every drops_below: List<Int?> {

@@ -57,7 +57,6 @@ proof fn exact_floor_is_added(
   } by {
     what_a_step_holds(nodes, order, at)
     prove nodes[order[at]].parent != id
-    prove valleys_of_children(nodes, changed, id) == valleys_of_children(nodes, floors, id)
   }
 }
 

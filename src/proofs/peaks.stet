@@ -35,37 +35,6 @@ spec fn is_planned(nodes: [Node], peaks: [Int], list: [Int], node: Int, peak: In
     and (peak == own or any at in 0..list.size { need(nodes, peaks, list, at) == peak })
 }
 
-// Planning a branch doesn't disturb the earlier ones, since it's none of those nodes' child.
-proof fn branch_is_added(
-  tree: Tree,
-  at: Int,
-  children: [List<Int>],
-  peaks: [Int],
-  list: [Int],
-  peak: Int,
-) {
-  spec nodes = tree.nodes
-  spec order = tree.bottom_up
-
-  require 0 <= at < order.size, are_children(nodes, children), peaks.size == nodes.size
-  require every id in order[..at] { is_planned(nodes, peaks, children[id], id, peaks[id]) }
-  require lists_children(nodes, list, order[at]), is_planned(nodes, peaks, list, order[at], peak)
-
-  spec new_children = children.with_item_at(order[at], list)
-  spec new_peaks = peaks.with_item_at(order[at], peak)
-  claim are_children(nodes, new_children)
-  claim every id in order[..at + 1] {
-    is_planned(nodes, new_peaks, new_children[id], id, new_peaks[id])
-  } by {
-    positions(nodes, order)
-    prove lists_children(nodes, new_children[id], id)
-    prove every child in new_children[id] { child != order[at] }
-    prove every i in 0..new_children[id].size {
-      need(nodes, new_peaks, new_children[id], i) == need(nodes, peaks, new_children[id], i)
-    }
-  }
-}
-
 // A sum over a list of different nodes is a sum over all the nodes that leaves out the rest.
 proof fn size_by_number(nodes: [Node], ids: [Int]) {
   require ids.all_distinct(id => id), every id in ids { 0 <= id < nodes.size }
@@ -99,5 +68,4 @@ proof fn children_fit(tree: Tree, list: [Int], node: Int) {
 
   size_by_number(nodes, list)
   room_for_a_step(tree, node)
-  prove size_of(nodes, list) == size_of_children(nodes, node)
 }

@@ -19,9 +19,7 @@ spec fn are_children(nodes: [Node], children: [List<Int>]) -> Bool {
 proof fn tree_has_children(tree: Tree) {
   claim are_children(tree.nodes, tree.children)
 
-  prove every id in 0..tree.nodes.size { lists_children(tree.nodes, tree.children[id], id) } by {
-    children_are_listed(tree.nodes, id)
-  }
+  prove every id in 0..tree.nodes.size { lists_children(tree.nodes, tree.children[id], id) }
 }
 
 spec fn keeps_sibling_order(children: [List<Int>], order: [Int]) -> Bool {
@@ -50,7 +48,6 @@ proof fn nested_is_branch_at_a_time(tree: Tree, order: [Int]) {
   require is_valid_order(tree.nodes, order), is_nested(tree.nodes, order)
   claim is_branch_at_a_time(tree.nodes, order)
 
-  positions(tree.nodes, order)
   prove every top in 0..tree.nodes.size {
     every last in 0..order.size {
       every first in 0..last {
@@ -75,16 +72,12 @@ proof fn branch_has_no_gap(tree: Tree, order: [Int], first: Int, node: Int, top:
   decreases 2 * order.size - position(order, first) - position(order, node)
   claim is_in_branch(tree.nodes, node, top)
 
-  positions(tree.nodes, order)
-  top_runs_last(tree, order, first, top)
   branch_by_parent(tree, first, top)
-  branch_by_parent(tree, node, top)
   if node != first and node != top and tree.nodes[first].parent is some(parent) {
     top_runs_last(tree, order, parent, top)
     if position(order, parent) <= position(order, node) {
       branch_has_no_gap(tree, order, parent, node, top)
     } else {
-      unfold is_nested(tree.nodes, order)
       if tree.nodes[node].parent is some(user) { branch_has_no_gap(tree, order, first, user, top) }
     }
   }
@@ -144,10 +137,6 @@ spec fn is_in_turn(nodes: [Node], children: [List<Int>], visited: [Int], stack: 
     }
 }
 
-proof fn walk_starts(tree: Tree, children: [List<Int>]) {
-  claim is_walk(tree.nodes, [], [tree.root]) and is_in_turn(tree.nodes, children, [], [tree.root])
-}
-
 proof fn walk_goes_on(tree: Tree, children: [List<Int>], visited: [Int], stack: [Int], node: Int) {
   require are_children(tree.nodes, children), is_walk(tree.nodes, visited, stack + [node])
   require is_in_turn(tree.nodes, children, visited, stack + [node])
@@ -158,28 +147,16 @@ proof fn walk_goes_on(tree: Tree, children: [List<Int>], visited: [Int], stack: 
   spec nodes = tree.nodes
   spec more = visited + [node]
   unfold is_walk(nodes, visited, stack + [node])
-  unfold is_in_turn(nodes, children, visited, stack + [node])
   prove 0 <= node < nodes.size and not visited.has(node) and not stack.has(node)
   prove lists_children(nodes, children[node], node)
-  prove every id in children[node] { not more.has(id) and not stack.has(id) }
-  prove is_walk(nodes, more, stack + children[node])
   pigeonhole_in_range(more, id => id, 0, nodes.size)
   positions_in(visited, nodes.size)
   positions_in(more, nodes.size)
-  positions_in(children[node], nodes.size)
   prove every id in 0..nodes.size {
     position(more, id) == position(visited, id) + Int(not more.has(id))
   }
 
-  prove every id in stack { is_under(nodes, children, visited, id, node) }
   prove every id in stack { is_under(nodes, children, more, id, node) }
-  prove every j in 0..stack.size {
-    every i in 0..j { is_under(nodes, children, more, stack[i], stack[j]) }
-  }
-
-  prove every lower in stack {
-    every upper in children[node] { is_under(nodes, children, more, lower, upper) }
-  }
 }
 
 proof fn positions_in(list: [Int], count: Int) {
@@ -203,17 +180,13 @@ proof fn walk_is_complete(tree: Tree, children: [List<Int>], visited: [Int]) {
   claim keeps_sibling_order(children, order)
 
   spec nodes = tree.nodes
-  unfold is_walk(nodes, visited, [])
   prove every id in 0..nodes.size { visited.has(id) } by { all_are_visited(tree, visited, id) }
-  prove is_valid_order(nodes, order)
   positions(nodes, order)
-  positions_in(visited, nodes.size)
   prove every id in 0..nodes.size {
     position(order, id) == nodes.size - 1 - position(visited, id)
   }
 
   unfold is_in_turn(nodes, children, visited, [])
-  prove is_nested(nodes, order)
   nested_is_branch_at_a_time(tree, order)
   prove every id, list in children {
     every j in 0..list.size {

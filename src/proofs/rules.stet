@@ -17,8 +17,6 @@ pub proof fn positions(nodes: [Node], order: [Int]) {
     }
   }
 
-  prove order.all_distinct(id => id)
-
   pigeonhole_in_range(order, id => id, 0, nodes.size)
   pigeonhole(range_list(0, nodes.size), id => id, order)
 }
@@ -67,20 +65,13 @@ pub proof fn climb_by_parent(nodes: [Node], order: [Int], node: Int, top: Int) {
   claim is_in_branch(nodes, node, top)
     == (node == top or (nodes[node].parent is some(parent) and is_in_branch(nodes, parent, top)))
 
-  unfold is_in_branch(nodes, node, top)
-  prove ancestor(nodes, node, 0) == node
   if nodes[node].parent is some(parent) {
-    unfold is_in_branch(nodes, parent, top)
     prove every steps in 0..nodes.size {
       if ancestor(nodes, parent, steps) == top {
         ancestor(nodes, node, steps + 1) == top and steps + 1 < nodes.size
       }
     } by {
       ancestors_run_later(nodes, order, node, steps + 1)
-    }
-
-    prove every steps in 1..nodes.size {
-      ancestor(nodes, node, steps) == ancestor(nodes, parent, steps - 1)
     }
   }
 }
@@ -105,7 +96,6 @@ pub proof fn inputs_fit(tree: Tree, node: Int) {
   claim 0 <= size_of_children(tree.nodes, node) <= Int.max_value()
 
   sizes_by_number(tree.nodes)
-  prove tree.nodes[tree.root].scratch >= 0
 }
 
 proof fn sizes_by_number(nodes: [Node]) {
@@ -118,7 +108,6 @@ pub proof fn top_runs_last(tree: Tree, order: [Int], node: Int, top: Int) {
   claim 0 <= node < tree.nodes.size and 0 <= top < tree.nodes.size
   claim position(order, node) <= position(order, top)
 
-  unfold is_in_branch(tree.nodes, node, top)
   if range_list(0, tree.nodes.size).first_where(steps => ancestor(tree.nodes, node, steps) == top)
       is some(steps) {
     ancestors_run_later(tree.nodes, order, node, steps)
@@ -145,9 +134,7 @@ pub proof fn branch_of_child(tree: Tree, node: Int, child: Int, parent: Int) {
 
   positions(tree.nodes, tree.bottom_up)
   top_runs_last(tree, tree.bottom_up, node, child)
-  branch_by_parent(tree, node, child)
   branch_by_parent(tree, node, parent)
-  branch_by_parent(tree, parent, parent)
   if node != child and tree.nodes[node].parent is some(above) {
     branch_of_child(tree, above, child, parent)
   }
@@ -160,9 +147,6 @@ proof fn branches_nest(tree: Tree, node: Int, a: Int, b: Int) {
   claim is_in_branch(tree.nodes, a, b) or is_in_branch(tree.nodes, b, a)
 
   positions(tree.nodes, tree.bottom_up)
-  top_runs_last(tree, tree.bottom_up, node, a)
-  branch_by_parent(tree, node, a)
-  branch_by_parent(tree, node, b)
   if node != a and node != b and tree.nodes[node].parent is some(parent) {
     branches_nest(tree, parent, a, b)
   }
@@ -183,14 +167,9 @@ pub proof fn branches_are_apart(tree: Tree, node: Int, a: Int, b: Int) {
 
   if is_in_branch(tree.nodes, node, b) {
     branches_nest(tree, node, a, b)
-    branch_by_parent(tree, a, b)
     branch_by_parent(tree, b, a)
     if is_in_branch(tree.nodes, a, b) and tree.nodes[a].parent is some(parent) {
       top_runs_last(tree, order, parent, b)
-    }
-
-    if is_in_branch(tree.nodes, b, a) and tree.nodes[b].parent is some(parent) {
-      top_runs_last(tree, order, parent, a)
     }
   }
 }
@@ -224,14 +203,8 @@ pub proof fn room_for_a_step(tree: Tree, node: Int) {
   sizes_by_number(nodes)
   positions(nodes, tree.bottom_up)
   branch_by_parent(tree, node, node)
-  prove every id in 0..nodes.size {
-    if nodes[id].parent == node { is_in_branch(nodes, id, node) }
-  } by {
-    branch_by_parent(tree, id, node)
-  }
 
   size_of_one(nodes, node)
-  unfold room_for(nodes, node)
   sum_le(
     range_list(0, nodes.size),
     id => (if is_in_branch(nodes, id, node) { 0 } else { nodes[id].size })

@@ -105,13 +105,6 @@ spec fn are_pools(tree: Tree, next: [Int?], heaps: [Heap<Segment>], done: [Int])
     }
 }
 
-proof fn top_drops_least(pool: [Segment]) {
-  require is_heap(pool, runs_later)
-  claim every segment in pool { segment.drop >= pool[0].drop }
-
-  heap_root_is_minimum(pool, runs_later)
-}
-
 // What a pool has is also in any that has all its segments.
 proof fn inputs_are_kept(
   nodes: [Node],
@@ -129,12 +122,6 @@ proof fn inputs_are_kept(
   }
 
   claim has_inputs(nodes, steps, larger, new_drop)
-
-  unfold has_inputs(nodes, steps, pool, drop)
-  unfold has_inputs(nodes, steps, larger, new_drop)
-  prove every id in 0..nodes.size {
-    if has_step(pool, id, drop) { has_step(larger, id, new_drop) }
-  }
 }
 
 proof fn pool_in_any_order(
@@ -149,9 +136,7 @@ proof fn pool_in_any_order(
 
   permutation_has_same_items(other, pool)
   permutation_distinct(other, pool, segment => segment.last)
-  prove every segment in pool { has_inputs(nodes, segment.steps, other, segment.drop) } by {
-    inputs_are_kept(nodes, segment.steps, pool, other, segment.drop, segment.drop)
-  }
+  prove every segment in pool { has_inputs(nodes, segment.steps, other, segment.drop) }
 }
 
 spec fn children_are_finished(tree: Tree, next: [Int?], heaps: [Heap<Segment>], node: Int) -> Bool {
@@ -169,9 +154,6 @@ spec fn children_are_finished(tree: Tree, next: [Int?], heaps: [Heap<Segment>], 
 proof fn children_are_ready(tree: Tree, next: [Int?], heaps: [Heap<Segment>], at: Int) {
   require 0 <= at < tree.bottom_up.size, are_pools(tree, next, heaps, tree.bottom_up[..at])
   claim children_are_finished(tree, next, heaps, tree.bottom_up[at])
-
-  what_a_step_holds(tree.nodes, tree.bottom_up, at)
-  children_are_listed(tree.nodes, tree.bottom_up[at])
 }
 
 // The first few children's pools make a pool together, since their branches share no node.
@@ -200,9 +182,7 @@ proof fn gathered_is_a_pool(
     spec earlier = gathered(heaps, children[..count - 1])
     children_are_listed(nodes, node)
     spec added = heaps[child].items()
-    prove identical(pool, earlier + added)
     gathered_is_a_pool(tree, next, heaps, node, count - 1)
-    unfold is_finished(tree, next, added, child)
     prove every segment in added {
       is_part_of(nodes, next, segment, node) and is_in_branch(nodes, segment.last, child)
     } by {
@@ -230,7 +210,6 @@ proof fn part_of_parent(tree: Tree, next: [Int?], segment: Segment, child: Int, 
   claim is_part_of(tree.nodes, next, segment, node)
     and is_in_branch(tree.nodes, segment.last, child)
 
-  unfold is_part_of(tree.nodes, next, segment, child)
   prove every id in segment.steps { is_in_branch(tree.nodes, id, node) } by {
     branch_of_child(tree, id, child, node)
   }
@@ -243,14 +222,6 @@ proof fn pools_add_up(nodes: [Node], next: [Int?], a: [Segment], b: [Segment], t
   }
 
   claim is_pool(nodes, next, a + b, top)
-
-  prove every segment in a { has_inputs(nodes, segment.steps, a + b, segment.drop) } by {
-    inputs_are_kept(nodes, segment.steps, a, a + b, segment.drop, segment.drop)
-  }
-
-  prove every segment in b { has_inputs(nodes, segment.steps, a + b, segment.drop) } by {
-    inputs_are_kept(nodes, segment.steps, b, a + b, segment.drop, segment.drop)
-  }
 }
 
 proof fn gathered_can_be_joined(
@@ -266,11 +237,8 @@ proof fn gathered_can_be_joined(
 
   spec children = tree.children[node]
   spec all = gathered(heaps, children)
-  children_are_listed(tree.nodes, node)
   gathered_is_a_pool(tree, next, heaps, node, children.size)
-  prove children[..children.size] == children
   pool_in_any_order(tree.nodes, next, all, pool, node)
-  permutation_has_same_items(pool, all)
   prove every child in children { not is_in_branch(tree.nodes, node, child) } by {
     if is_in_branch(tree.nodes, node, child) { branch_of_child(tree, node, child, node) }
   }
@@ -284,13 +252,6 @@ proof fn join_starts(tree: Tree, next: [Int?], pool: [Segment], node: Int, step:
     step.last == node,
     step.steps == [node]
   claim is_joining(tree, next, pool, node, step)
-
-  branch_by_parent(tree, node, node)
-  prove is_part_of(tree.nodes, next, step, node)
-  prove has_inputs(tree.nodes, step.steps, pool, any_drop())
-  prove every segment in pool { 0 <= segment.last < next.size } by {
-    unfold is_part_of(tree.nodes, next, segment, node)
-  }
 }
 
 // No other segment needs the one on top, since none drops less. So it can go just before the
@@ -315,62 +276,21 @@ proof fn join_goes_on(
   claim is_in_branch(tree.nodes, top.last, node)
 
   spec nodes = tree.nodes
-  spec linked = next.with_item_at(top.last, later.first)
-  permutation_has_same_items(rest + [top], pool)
   pool_in_any_order(nodes, next, pool, rest + [top], node)
-  prove identical((rest + [top])[rest.size], top)
-  prove every at, segment in rest {
-    identical((rest + [top])[at], segment) and segment.last != top.last
-  }
-
-  prove every segment in rest { is_part_of(nodes, linked, segment, node) } by {
-    unfold is_part_of(nodes, next, segment, node)
-    unfold is_part_of(nodes, next, top, node)
-  }
 
   prove every segment in rest { has_inputs(nodes, segment.steps, rest, segment.drop) } by {
     inputs_are_kept(nodes, segment.steps, rest + [top], rest, segment.drop, segment.drop)
   }
 
-  links_join(nodes, next, top, later, both, node)
   inputs_are_kept(nodes, top.steps, rest + [top], rest, top.drop, any_drop())
   inputs_are_kept(nodes, later.steps, pool, rest + [top], any_drop(), any_drop())
   inputs_join(nodes, top, later.steps, rest)
-}
-
-proof fn links_join(
-  nodes: [Node],
-  next: [Int?],
-  earlier: Segment,
-  later: Segment,
-  both: Segment,
-  top: Int,
-) {
-  require is_part_of(nodes, next, earlier, top), is_part_of(nodes, next, later, top)
-  require 0 <= earlier.last < next.size, earlier.last != later.last
-  require both.first == earlier.first,
-    both.last == later.last,
-    both.steps == earlier.steps + later.steps
-  claim is_part_of(nodes, next.with_item_at(earlier.last, later.first), both, top)
-  claim is_in_branch(nodes, earlier.last, top)
-
-  unfold is_part_of(nodes, next, earlier, top)
-  unfold is_part_of(nodes, next, later, top)
-  prove is_linked(next.with_item_at(earlier.last, later.first), both)
 }
 
 proof fn inputs_join(nodes: [Node], earlier: Segment, later: [Int], rest: [Segment]) {
   require has_inputs(nodes, earlier.steps, rest, any_drop())
   require has_inputs(nodes, later, rest + [earlier], any_drop())
   claim has_inputs(nodes, earlier.steps + later, rest, any_drop())
-
-  unfold has_inputs(nodes, earlier.steps, rest, any_drop())
-  unfold has_inputs(nodes, later, rest + [earlier], any_drop())
-  prove every id in 0..nodes.size {
-    if has_step(rest + [earlier], id, any_drop()) {
-      earlier.steps.has(id) or has_step(rest, id, any_drop())
-    }
-  }
 }
 
 proof fn join_ends(
@@ -393,11 +313,6 @@ proof fn join_ends(
   }
 
   pool_in_any_order(nodes, next, all, pool, node)
-  permutation_has_same_items(pool, all)
-  permutation_size(pool, all)
-  unfold is_part_of(nodes, next, ending, node)
-  prove identical(all[rest.size], ending) and ending.steps.has(node)
-  prove has_step(pool, node, any_drop())
 }
 
 // A node only links steps of its own branch, which shares none with the others that are waiting.
@@ -426,13 +341,6 @@ proof fn pool_is_added(
   claim are_pools(tree, next, heaps, order[..at + 1])
 
   positions(nodes, order)
-  what_a_step_holds(nodes, order, at)
-  prove every id in 0..nodes.size { order[..at + 1].has(id) == (position(order, id) <= at) }
-  prove every id in 0..nodes.size {
-    if is_in_branch(nodes, id, node) { position(order, id) <= at }
-  } by {
-    top_runs_last(tree, order, id, node)
-  }
 
   prove every top in 0..nodes.size {
     if top != node and is_held(nodes, order[..at + 1], top) {
@@ -456,11 +364,6 @@ proof fn links_are_kept(tree: Tree, old_next: [Int?], next: [Int?], pool: [Segme
   }
 
   claim is_finished(tree, next, pool, top)
-
-  unfold is_finished(tree, old_next, pool, top)
-  prove every segment in pool { is_part_of(tree.nodes, next, segment, top) } by {
-    unfold is_part_of(tree.nodes, old_next, segment, top)
-  }
 }
 
 proof fn root_has_a_valid_order(tree: Tree, next: [Int?], heaps: [Heap<Segment>]) {
@@ -470,30 +373,16 @@ proof fn root_has_a_valid_order(tree: Tree, next: [Int?], heaps: [Heap<Segment>]
   claim pool.size == 1 and is_linked(next, pool[0]) and is_valid_order(tree.nodes, pool[0].steps)
 
   spec nodes = tree.nodes
-  prove is_held(nodes, tree.bottom_up, tree.root)
   unfold is_finished(tree, next, pool, tree.root)
   spec steps = pool[0].steps
-  unfold is_part_of(nodes, next, pool[0], tree.root)
   unfold has_inputs(nodes, steps, pool, pool[0].drop)
+
+  // No node runs twice, since links that came back to one would go around for ever.
   prove every j in 0..steps.size {
     every i in 0..j { steps[i] != steps[j] }
-  } by {
-    links_never_repeat(next, pool[0], i, j)
   }
 
-  prove is_valid_start(nodes, steps)
   prove every id in 0..nodes.size { steps.has(id) } by { root_needs_all(tree, steps, id) }
-}
-
-// Links that came back to a node would go around for ever.
-proof fn links_never_repeat(next: [Int?], segment: Segment, i: Int, j: Int) {
-  require is_linked(next, segment), 0 <= i < j < segment.steps.size
-  decreases segment.steps.size - j
-  claim segment.steps[i] != segment.steps[j]
-
-  prove next[segment.steps[i]] == segment.steps[i + 1]
-
-  if j + 1 < segment.steps.size { links_never_repeat(next, segment, i + 1, j + 1) }
 }
 
 proof fn root_needs_all(tree: Tree, steps: [Int], node: Int) {

@@ -29,8 +29,6 @@ spec fn is_search(nodes: [Node], reached: [Int], done: Int) -> Bool {
 proof fn search_goes_on(nodes: [Node], reached: [Int], done: Int) {
   require is_search(nodes, reached, done), done < reached.size
   claim is_search(nodes, reached + children_of(nodes, reached[done]), done + 1)
-
-  children_are_listed(nodes, reached[done])
 }
 
 proof fn search_is_complete(nodes: [Node], reached: [Int]) {
@@ -38,6 +36,8 @@ proof fn search_is_complete(nodes: [Node], reached: [Int]) {
   claim is_valid_order(nodes, reached.reversed())
 
   pigeonhole_in_range(reached, id => id, 0, nodes.size)
+
+  // The list has as many different nodes as there are, so it has them all.
   prove every id in 0..nodes.size { reached.has(id) }
 }
 
@@ -56,7 +56,6 @@ proof fn root_is_above(nodes: [Node], order: [Int], root: Int, node: Int) {
   decreases order.size - position(order, node)
   claim is_in_branch(nodes, node, root)
 
-  positions(nodes, order)
   climb_by_parent(nodes, order, node, root)
   if nodes[node].parent is some(parent) { root_is_above(nodes, order, root, parent) }
 }
@@ -84,7 +83,6 @@ proof fn long_climb_ends_on_a_cycle(nodes: [Node], start: Int, end: Int) {
     prove every j in 0..count + 1 {
       every i in 0..j { ancestor(nodes, start, i) != ancestor(nodes, start, j) }
     } by {
-      climbs_add_up(nodes, start, i, count - i + j - i)
       climbs_add_up(nodes, start, j, count - i)
       climbs_add_up(nodes, start, i, count - i)
       climbs_add_up(nodes, start, count, j - i)
@@ -118,7 +116,6 @@ proof fn climb_ends(nodes: [Node], root: Int, node: Int) {
   claim 0 <= node < nodes.size and not is_on_cycle(nodes, node)
   claim if nodes[node].parent is some(parent) { 0 <= parent < nodes.size } else { node == root }
 
-  unfold is_in_branch(nodes, node, root)
   if range_list(0, nodes.size).first_where(steps => ancestor(nodes, node, steps) == root)
       is some(depth) {
     climbs_add_up(nodes, node, depth, 1)
