@@ -12,8 +12,9 @@
 4. The branch-at-a-time plan finishes each branch before it starts another, and no order that does so peaks lower.
 5. No order at all peaks lower than the overall plan, so it never peaks higher than the branch-at-a-time plan.
 6. The overall plan interleaves branches only when that lowers the peak.
+7. Every tree whose total fits is accepted, and gets both plans.
 
 ## Other rules
 - In the branch-at-a-time plan, branches that give back as much as each other, from peak to end, run in the order of their numbers.
 - A step lists the results that it frees in the order of their numbers.
-- A refused order is reported by its first fault, and a cycle by a node that's on it.
+- A refused order is reported by its first fault, and a cycle by a node that's on it. If several children haven't run, or several nodes never do, the error names the lowest number.

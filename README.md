@@ -47,20 +47,30 @@ Sizes are whole numbers in any unit, and can't be negative (`Amount.of(n)` tests
 Planning takes O(n log² n) time at worst, and doesn't recurse, so a tree can be any depth. A million nodes take about 0.5 to 2.5 seconds and 300 MB, depending on the shape (test/large.stet).
 
 ## How far you can trust it
-**Proved,** for every tree, against the definitions in src/rules.stet:
-- `replay` accepts just the orders that run every node once, after its children.
-- In every plan that's returned, each step's memory is exactly what's described above, and the peak is the highest of those.
-- Each result but the root's is freed exactly once, by its parent's step, so no step needs a result that's gone.
-- The overall plan either peaks lower than the one from `best_branch_plan`, or is that very plan.
+**Proved,** for trees of every size and shape. The claims are in leastmem.stet, proved.stet, src/tree.stet and src/plan.stet, in terms that src/rules.stet defines. src/proofs/ has the reasons.
+- `Tree` accepts just the lists that form one tree and whose total fits. What an error says is true, so the node that it names for a cycle is on one.
+- Every tree gets both plans. No call overflows, panics, runs out of stack or loops forever.
+- Both plans run every node once, after its children. `replay` accepts just the orders that do.
+- A refused order is reported by its first fault. If several children haven't run, or several nodes never do, it names the lowest number.
+- In every plan that's returned, each step's memory is exactly what's described above, and the peak is the highest of those. `plan.order()` and `plan.profile()` match the steps.
+- Each result but the root's is freed exactly once, by its parent's step, so no step needs a result that's gone. A step lists what it frees in the order of their numbers.
+- `best_branch_plan` finishes each branch before it starts another, and no order that does so peaks lower. Of two branches with one parent, the one that gives back more from its peak to its end runs first, and ties go by number.
+- No order at all peaks lower than `best_plan`. It either peaks lower than every branch-at-a-time order, or is the very plan that `best_branch_plan` returns.
 
-**Checked on every call,** by checks that are themselves proved. If a planner had a bug, the call would panic and not return a wrong plan.
-- Both planners' orders run every node once, after its children.
-- No order at all peaks lower than the overall plan. Along with its order, the planner names the steps that cause the peak, and the peak has to equal a lower bound that's worked out from those (src/bound.stet).
+**Where the proofs stop:**
+- They suppose that the planner itself has enough memory and time, and that Stet's own library, such as its sort and its heap, does what it claims. Not all of that library is proved.
+- They're about memory as it's counted above, and about the sizes that you give.
+- When interleaving pays and several orders share the lowest peak, they don't say which one you get.
+- When a list of nodes has several faults, they don't say which one `Tree` names.
+
+**Checked at run time:**
+- That a size isn't negative, as your code builds a `Node`.
+- That each planner's order is valid, and that the overall peak meets a lower bound (src/bound.stet). These two checks are proved never to fail, so they only guard against a fault in what the proofs suppose.
 
 **Only tested:**
-- That the planners always finish, pass those checks, and never overflow. The overall plan is also compared with an exhaustive search, on trees of up to 14 nodes.
-- That `best_branch_plan` finishes one branch at a time, and that no such order peaks lower. It's compared with all such orders, on trees of up to 8 nodes.
-- Which lists of nodes `Tree` refuses, and which fault an error names.
-- `plan.order()` and `plan.profile()`, which copy fields out of the steps.
+- Speed. test/large.stet plans six shapes of a million nodes, which quadratic work wouldn't get through. The bound of O(n log² n) isn't proved, and the seconds and megabytes above were measured by hand.
+- The wording of the errors, and the demo.
+
+In case a definition is wrong, the tests also compare the package with slow, plain versions of the rules (tests/model.tests): the overall plan on trees of up to 14 nodes, the branch-at-a-time plan on up to 100, its ties on 120, and refused orders on up to 40.
 
 The methods are from Joseph W. H. Liu's "On the storage requirement in the out-of-core multifrontal method for sparse factorization" (1986) and "An application of generalized tree pebbling to sparse matrix factorization" (1987).
