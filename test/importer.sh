@@ -15,11 +15,37 @@ cat > src/main.stet <<'END'
 must not panic
 must terminate
 
-import vendor/leastmem { Node, Tree, best_plan }
+import vendor/leastmem { Amount, Node, Tree, best_branch_plan, best_plan, replay }
+
+// The caller makes every call that the package offers.
+fn plans_work() -> Bool {
+  size = Amount.of(2) else return false
+  tree = Tree([Node { size: 1 }, Node { size, parent: 0 }])
+  plan = best_plan(tree)
+  plan.profile() == [2, 3] and plan == best_branch_plan(tree) and plan == replay(tree, plan.order())
+}
+
+fn refusals_work() -> Bool {
+  no_tree = { _ = Tree([]); "" } catch error { "{error}" }
+  no_order = { _ = replay(Tree([Node { size: 1 }]), []); "" } catch error { "{error}" }
+  no_tree == "a tree needs at least one node" and no_order == "node 0 never runs"
+}
+
+// It also runs the library functions that the package's proofs mention, since that changes what
+// Stet has to show about them.
+fn library_works(ids: [u8]) -> Bool {
+  Int.min_value() < min(ids.size, 1)
+    and max(ids.size, 1) < Int.max_value()
+    and ids.get(0) == ids.first_where(id => ids.has(id))
+    and ids.last() == ids.reversed().first()
+    and ids.filter(id => ids.find(id) is none).is_empty()
+    and List.filled(2, true).find(false) is none
+    and ids.map(id => id / 2).all(half => half < 128)
+    and ids.first_items(2).sum(id => Int(id)) == 3
+}
 
 fn main() -> u8 {
-  tree = Tree([Node { size: 1 }, Node { size: 2, parent: 0 }])
-  if best_plan(tree).peak == 3 { 0 } else { 1 }
+  if plans_work() and refusals_work() and library_works([1, 2]) { 0 } else { 1 }
 }
 END
 
