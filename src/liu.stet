@@ -15,8 +15,9 @@ import ./bound {
 }
 import ./rules {
   branch_by_parent, branch_of_child, branches_are_apart, children_are_listed, held_after,
-  held_after_a_step, is_held, is_in_branch, is_valid_order, is_valid_start, memory_during, position,
-  positions, room_for, room_for_a_step, size_of_children, top_runs_last, what_a_step_holds,
+  held_after_a_step, is_held, is_in_branch, is_valid_order, is_valid_start, max_int, memory_during,
+  min_int, position, positions, room_for, room_for_a_step, size_of_children, top_runs_last,
+  what_a_step_holds,
 }
 import ./tree { Node, Tree }
 
@@ -97,8 +98,8 @@ pub fn propose(tree: Tree) -> Proposal {
 // Moves the segments of a node's children into one heap.
 fn gather(tree: Tree, edit segments: List<Heap<Segment>>, node: Int) -> Heap<Segment> {
   proved require 0 <= node < tree.nodes.size, segments.size == tree.nodes.size
-  proved require every child in tree.children[node] { is_heap(segments[child].items(), runs_later) }
-  claim is_heap(result.items(), runs_later)
+  proved require every child in tree.children[node] { is_heap(segments[child].items(), is_later) }
+  claim is_heap(result.items(), is_later)
   claim is_permutation(result.items(), gathered(old segments, tree.children[node]))
   claim segments.size == tree.nodes.size and every id in 0..segments.size {
     tree.nodes[id].parent == node or identical(segments[id], (old segments)[id])
@@ -121,9 +122,9 @@ fn gather(tree: Tree, edit segments: List<Heap<Segment>>, node: Int) -> Heap<Seg
 
 // Adds a node's own step to its children's segments, joined to those that it hides.
 fn add_step(tree: Tree, edit next: List<Int?>, edit pool: Heap<Segment>, node: Int) -> Summit {
-  proved require is_heap(pool.items(), runs_later), is_ready(tree, next, pool.items(), node)
+  proved require is_heap(pool.items(), is_later), is_ready(tree, next, pool.items(), node)
   proved require are_inputs_measured(tree.nodes, pool.items(), node)
-  claim is_heap(pool.items(), runs_later) and is_finished(tree, next, pool.items(), node)
+  claim is_heap(pool.items(), is_later) and is_finished(tree, next, pool.items(), node)
   claim differs_only_in(tree.nodes, next, old next, node)
   claim is_branch_measured(tree.nodes, pool.items(), node)
   claim is_summit(tree, node, (old pool).items(), pool.items(), result)
@@ -137,8 +138,7 @@ fn add_step(tree: Tree, edit next: List<Int?>, edit pool: Heap<Segment>, node: I
 
   // The root has no other branch to make way for, so it joins everything into one segment.
   while pool.peek() is some(previous) and (node == tree.root or hides(ending, previous)) {
-    invariant is_heap(pool.items(), runs_later)
-      and is_joining(tree, next, pool.items(), node, ending)
+    invariant is_heap(pool.items(), is_later) and is_joining(tree, next, pool.items(), node, ending)
     invariant is_join_measured(tree.nodes, pool.items(), node, ending)
 
     // The pool has nothing that the children's segments didn't.
@@ -254,8 +254,8 @@ fn runs_later(a: Segment, b: Segment) -> Bool { (a.drop, b.last) < (b.drop, a.la
 
 // Moving the smaller heap into the larger one means that a segment moves O(log n) times on average.
 fn merge(edit segments: Heap<Segment>, take others: Heap<Segment>) {
-  proved require is_heap(segments.items(), runs_later), is_heap(others.items(), runs_later)
-  claim is_heap(segments.items(), runs_later)
+  proved require is_heap(segments.items(), is_later), is_heap(others.items(), is_later)
+  claim is_heap(segments.items(), is_later)
   claim is_permutation(segments.items(), (old segments).items() + others.items())
 
   if others.size > segments.size { swap(edit segments, edit others) }

@@ -5,6 +5,11 @@ part proofs/rules
 
 import ./tree { Node, Tree }
 
+// Proofs use these in place of the calls. If a `proved require` reached one of those, a program
+// that makes the same call couldn't be shown not to panic (test/importer.sh).
+pub const min_int = Int.min_value()
+pub const max_int = Int.max_value()
+
 pub spec fn children_of(nodes: [Node], node: Int) -> [Int] {
   range_list(0, nodes.size).filter(id => nodes[id].parent == node)
 }
@@ -36,9 +41,7 @@ pub spec fn is_on_cycle(nodes: [Node], node: Int) -> Bool {
 
 // Whether all the results together, with any one scratch space, fit in an Int.
 pub spec fn total_fits(nodes: [Node]) -> Bool {
-  every node in nodes {
-    nodes.sum(each => each.size) + node.scratch <= Int.max_value()
-  }
+  every node in nodes { nodes.sum(each => each.size) + node.scratch <= max_int }
 }
 
 // A node can run if it hasn't yet, and all its children have.

@@ -97,7 +97,16 @@ internal fn Tree.input_size(self, node: Int) -> Int {
   claim never panics
 
   proof inputs_fit(self, node)
-  @children[node].sum(child => @nodes[child].size)
+
+  // An importer's `must not panic` can't rule out an overflow inside `sum` (test/importer.sh).
+  var total = 0
+  for at, child in @children[node] {
+    invariant total == @children[node][..at].sum(id => @nodes[id].size)
+
+    total += @nodes[child].size
+  }
+
+  total
 }
 
 fn list_children(nodes: [Node]) -> List<List<Int>> fails TreeError {

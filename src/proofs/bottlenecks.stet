@@ -266,7 +266,7 @@ proof fn floor_is_high_enough(
   require are_traced(nodes, summits, drops_below, is_bottleneck),
     are_exact(nodes, is_bottleneck, floors)
   require 0 <= node < nodes.size, wanted_at(nodes, drops_below, node) == least_drop
-  require Int.min_value() <= least_drop <= Int.max_value()
+  require min_int <= least_drop <= max_int
   decreases position(tree.bottom_up, node)
 
   claim node == tree.root or stands_for(floors, history, node, least_drop)

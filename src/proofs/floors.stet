@@ -74,7 +74,7 @@ proof fn inherited_floor_fits(tree: Tree, floors: [Floor?], node: Int) {
   require every id, floor in floors { fits(nodes, id, floor) }
 
   spec valleys = valleys_of_children(nodes, floors, node)
-  claim 0 <= valleys <= Int.max_value()
+  claim 0 <= valleys <= max_int
   claim every id in 0..nodes.size {
     if nodes[id].parent == node and floors[id] is some(last) {
       valleys - last.valley + last.hill <= room_for(nodes, node)

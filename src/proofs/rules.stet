@@ -79,7 +79,7 @@ pub proof fn climb_by_parent(nodes: [Node], order: [Int], node: Int, top: Int) {
 // A step holds some of the results and one scratch space, so its memory fits in an Int.
 pub proof fn step_fits(tree: Tree, order: [Int], at: Int) {
   require is_valid_start(tree.nodes, order), 0 <= at < order.size
-  claim memory_during(tree.nodes, order, at) <= Int.max_value()
+  claim memory_during(tree.nodes, order, at) <= max_int
 
   spec nodes = tree.nodes
   what_a_step_holds(nodes, order, at)
@@ -93,7 +93,7 @@ pub proof fn step_fits(tree: Tree, order: [Int], at: Int) {
 }
 
 pub proof fn inputs_fit(tree: Tree, node: Int) {
-  claim 0 <= size_of_children(tree.nodes, node) <= Int.max_value()
+  claim 0 <= size_of_children(tree.nodes, node) <= max_int
 
   sizes_by_number(tree.nodes)
 }
@@ -179,9 +179,9 @@ pub proof fn branches_are_apart(tree: Tree, node: Int, a: Int, b: Int) {
 pub spec fn room_for(nodes: [Node], top: Int) -> Int {
   opaque
 
-  claim result <= Int.max_value()
+  claim result <= max_int
 
-  Int.max_value() - range_list(0, nodes.size)
+  max_int - range_list(0, nodes.size)
     .sum(id => if is_in_branch(nodes, id, top) { 0 } else { nodes[id].size })
 }
 

@@ -5,6 +5,12 @@
 
 part of liu
 
+// The heaps' order. If a `proved require` named the code's own runs_later, a program that imports
+// the package couldn't be shown not to panic (test/importer.sh).
+spec fn is_later(a: Segment, b: Segment) -> Bool {
+  a.drop < b.drop or (a.drop == b.drop and a.last > b.last)
+}
+
 spec fn gathered(heaps: [Heap<Segment>], ids: [Int]) -> [Segment] {
   decreases ids.size
 
@@ -30,7 +36,7 @@ spec fn has_step(pool: [Segment], id: Int, drop: Int) -> Bool {
 }
 
 // This is below any segment's drop.
-spec fn any_drop() -> Int { Int.min_value() - 1 }
+spec fn any_drop() -> Int { min_int - 1 }
 
 // Whether each step's children come before it, or are in segments that drop further than some
 // amount.
@@ -100,7 +106,7 @@ spec fn are_pools(tree: Tree, next: [Int?], heaps: [Heap<Segment>], done: [Int])
     and (every id in 0..next.size { done.has(id) or next[id] is none })
     and every id in 0..heaps.size {
       if is_held(tree.nodes, done, id) {
-        is_heap(heaps[id].items(), runs_later) and is_finished(tree, next, heaps[id].items(), id)
+        is_heap(heaps[id].items(), is_later) and is_finished(tree, next, heaps[id].items(), id)
       }
     }
 }
@@ -146,7 +152,7 @@ spec fn children_are_finished(tree: Tree, next: [Int?], heaps: [Heap<Segment>], 
     and next[node] is none
     and every child in tree.children[node] {
       0 <= child < heaps.size
-        and is_heap(heaps[child].items(), runs_later)
+        and is_heap(heaps[child].items(), is_later)
         and is_finished(tree, next, heaps[child].items(), child)
     }
 }
@@ -332,8 +338,7 @@ proof fn pool_is_added(
   spec node = order[at]
 
   require differs_only_in(nodes, next, old_next, node), heaps.size == nodes.size
-  require is_heap(heaps[node].items(), runs_later),
-    is_finished(tree, next, heaps[node].items(), node)
+  require is_heap(heaps[node].items(), is_later), is_finished(tree, next, heaps[node].items(), node)
   require every id in 0..nodes.size {
     id == node or nodes[id].parent == node or identical(heaps[id], old_heaps[id])
   }
