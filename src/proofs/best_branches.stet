@@ -185,7 +185,6 @@ proof fn summit_is_not_passed(
 
   positions(nodes, order)
   memory_of_own_step(tree, order, node)
-  branch_by_parent(tree, node, top)
   if node != top and nodes[node].parent is some(parent) {
     spec list = children[parent]
     prove lists_children(nodes, list, parent)
@@ -198,6 +197,8 @@ proof fn summit_is_not_passed(
       }
 
       prove size_of(nodes, list[..at + 1]) == inputs_by(nodes, order, parent, position(order, node))
+
+      // The parent's peak allows for this branch on top of the earlier ones' results.
       prove need(nodes, peaks, list, at) <= peaks[parent]
     }
 

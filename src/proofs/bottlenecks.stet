@@ -161,7 +161,6 @@ proof fn history_is_added(
 
   what_a_step_holds(nodes, order, at)
 
-  children_are_listed(nodes, node)
   summit_in_any_order(
     tree,
     node,

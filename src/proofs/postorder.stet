@@ -16,11 +16,7 @@ spec fn are_children(nodes: [Node], children: [List<Int>]) -> Bool {
     and every id in 0..nodes.size { lists_children(nodes, children[id], id) }
 }
 
-proof fn tree_has_children(tree: Tree) {
-  claim are_children(tree.nodes, tree.children)
-
-  prove every id in 0..tree.nodes.size { lists_children(tree.nodes, tree.children[id], id) }
-}
+proof fn tree_has_children(tree: Tree) { claim are_children(tree.nodes, tree.children) }
 
 spec fn keeps_sibling_order(children: [List<Int>], order: [Int]) -> Bool {
   every list in children {
@@ -146,7 +142,6 @@ proof fn walk_goes_on(tree: Tree, children: [List<Int>], visited: [Int], stack: 
 
   spec nodes = tree.nodes
   spec more = visited + [node]
-  unfold is_walk(nodes, visited, stack + [node])
   prove 0 <= node < nodes.size and not visited.has(node) and not stack.has(node)
   prove lists_children(nodes, children[node], node)
   pigeonhole_in_range(more, id => id, 0, nodes.size)

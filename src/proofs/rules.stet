@@ -168,6 +168,8 @@ pub proof fn branches_are_apart(tree: Tree, node: Int, a: Int, b: Int) {
   if is_in_branch(tree.nodes, node, b) {
     branches_nest(tree, node, a, b)
     branch_by_parent(tree, b, a)
+
+    // If a is the lower of the two, its parent is in b's branch too, and so can't run after b.
     if is_in_branch(tree.nodes, a, b) and tree.nodes[a].parent is some(parent) {
       top_runs_last(tree, order, parent, b)
     }

@@ -140,8 +140,6 @@ proof fn pool_in_any_order(
   require is_pool(nodes, next, pool, top), is_permutation(other, pool)
   claim is_pool(nodes, next, other, top)
 
-  permutation_has_same_items(other, pool)
-  permutation_distinct(other, pool, segment => segment.last)
   prove every segment in pool { has_inputs(nodes, segment.steps, other, segment.drop) }
 }
 
