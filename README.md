@@ -33,7 +33,7 @@ demo/main.stet draws both plans for this tree. Build it with `stet build demo/ma
 | Call | What it does |
 |-|-|
 | `Tree(nodes)` | Checks that the nodes, in any order, form one tree. It fails with a `TreeError` for no nodes, an unknown parent, a second root, a cycle, or results that together with the largest scratch space exceed 2^63 - 1. |
-| `best_plan(tree)` | Returns the plan with the lowest peak of all. It interleaves branches, by Liu's method, only if that beats finishing them one at a time. |
+| `best_plan(tree)` | Returns the plan with the lowest peak of all. It interleaves branches, by Liu's method, only if that beats finishing them one at a time. That's decided once for the whole tree, so it may then also interleave branches that didn't need it. |
 | `best_branch_plan(tree)` | Returns the best plan that finishes each branch before it starts another, as a recursive evaluator does. |
 | `replay(tree, order)` | Returns the plan for an order of your own. It fails with an `OrderError` unless the order runs every node once, after its children. |
 
@@ -49,7 +49,7 @@ Planning takes O(n log² n) time at worst, and doesn't recurse, so a tree can be
 ## How far you can trust it
 **Proved,** for trees of every size and shape. The claims are in leastmem.stet, proved.stet, src/tree.stet and src/plan.stet, in terms that src/rules.stet defines. src/proofs/ has the reasons.
 - `Tree` accepts just the lists that form one tree and whose total fits. What an error says is true, so the node that it names for a cycle is on one.
-- Every tree gets both plans. No call overflows, panics, runs out of stack or loops forever.
+- Every tree that it accepts gets both plans. No call overflows, panics, runs out of stack or loops forever.
 - Both plans run every node once, after its children. `replay` accepts just the orders that do.
 - A refused order is reported by its first fault. If several children haven't run, or several nodes never do, it names the lowest number.
 - In every plan that's returned, each step's memory is exactly what's described above, and the peak is the highest of those. `plan.order()` and `plan.profile()` match the steps.
@@ -60,7 +60,7 @@ Planning takes O(n log² n) time at worst, and doesn't recurse, so a tree can be
 **Where the proofs stop:**
 - They suppose that the planner itself has enough memory and time, and that Stet's own library, such as its sort and its heap, does what it claims. Not all of that library is proved.
 - They're about memory as it's counted above, and about the sizes that you give.
-- When interleaving pays and several orders share the lowest peak, they don't say which one you get.
+- When interleaving pays and several orders share the lowest peak, they don't say which one you get, or that it interleaves as little as it could.
 - When a list of nodes has several faults, they don't say which one `Tree` names.
 
 **Checked at run time:**
@@ -69,6 +69,7 @@ Planning takes O(n log² n) time at worst, and doesn't recurse, so a tree can be
 
 **Only tested:**
 - Speed. test/large.stet plans six shapes of a million nodes, which quadratic work wouldn't get through. The bound of O(n log² n) isn't proved, and the seconds and megabytes above were measured by hand.
+- That a program which says `must not panic` and `must terminate` can use the package. Stet proves those afresh for each program, and test/importer.sh releases one that makes every call.
 - The wording of the errors, and the demo.
 
 In case a definition is wrong, the tests also compare the package with slow, plain versions of the rules (tests/model.tests): the overall plan on trees of up to 14 nodes, the branch-at-a-time plan on up to 100, its ties on 120, and refused orders on up to 40.
