@@ -8,10 +8,12 @@ must terminate
 
 import ./src/bound
 import ./src/branches
+import ./src/budget as budgets
 import ./src/liu
 import ./src/plan
 import ./src/rules {
-  is_branch_at_a_time, is_branch_lower_bound, is_lower_bound, is_valid_order, runs_branches_in_turn,
+  is_branch_at_a_time, is_branch_lower_bound, is_least_budget, is_lower_bound, is_valid_order,
+  runs_branches_in_turn,
 }
 import ./src/tree as trees
 
@@ -67,6 +69,16 @@ pub fn best_plan(tree: Tree) -> Plan {
 
   by_branch = best_branch_plan(tree)
   if interleaved.peak < by_branch.peak { interleaved } else { by_branch }
+}
+
+// Returns the smallest budget that gets a plan. It's the largest need of any one step: its
+// children's results, its own result and its scratch space.
+pub fn least_budget(tree: Tree) -> Int {
+  claim is_least_budget(tree.nodes, result)
+  claim never panics
+  claim terminates
+
+  budgets.least(tree)
 }
 
 // An invalid order from one of our own planners is a bug, and not the caller's failure.

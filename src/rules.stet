@@ -155,6 +155,20 @@ pub spec fn size_of_children(nodes: [Node], node: Int) -> Int {
   range_list(0, nodes.size).sum(id => if nodes[id].parent == node { nodes[id].size } else { 0 })
 }
 
+// What a step holds even if every other result is on disk.
+pub spec fn step_need(nodes: [Node], id: Int) -> Int {
+  if not 0 <= id < nodes.size { return 0 }
+  size_of_children(nodes, id) + nodes[id].size + nodes[id].scratch
+}
+
+pub spec fn is_enough(nodes: [Node], budget: Int) -> Bool {
+  every id in 0..nodes.size { step_need(nodes, id) <= budget }
+}
+
+pub spec fn is_least_budget(nodes: [Node], budget: Int) -> Bool {
+  is_enough(nodes, budget) and any id in 0..nodes.size { step_need(nodes, id) == budget }
+}
+
 // A node's list of children has just its children, in the order of their numbers.
 pub proof fn children_are_listed(nodes: [Node], node: Int) {
   spec children = children_of(nodes, node)

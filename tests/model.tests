@@ -154,3 +154,10 @@ pub fn given_back(nodes: [Node], plan: Plan, top: Int) -> Int {
   steps = plan.steps.filter(step => is_in_branch(nodes, step.node, top))
   (steps.map(step => step.during).max() else 0) - steps[steps.size - 1].after
 }
+
+// What each node's step needs, whatever is on disk.
+pub fn step_needs(nodes: [Node]) -> List<Int> {
+  List.filled_by(nodes.size, id => {
+    children_of(nodes, id).sum(child => nodes[child].size) + nodes[id].size + nodes[id].scratch
+  })
+}

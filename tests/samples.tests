@@ -17,6 +17,42 @@ pub fn hourglasses() -> List<Node> {
   ]
 }
 
+// The tree in README.md. Its peak is 30 one branch at a time, and 24 interleaved.
+pub fn tree_a() -> List<Node> {
+  [
+    Node { size: 1 },
+    Node { size: 8, parent: 0 },
+    Node { size: 1, scratch: 3, parent: 1 },
+    Node { size: 20, parent: 2 },
+    Node { size: 9, parent: 0 },
+    Node { size: 1, scratch: 3, parent: 4 },
+    Node { size: 18, parent: 5 },
+  ]
+}
+
+// Within its least budget, the order with the lowest peak isn't the one that writes least.
+pub fn tree_b() -> List<Node> {
+  [
+    Node { size: 1 },
+    Node { size: 1, scratch: 8, parent: 0 },
+    Node { size: 4, parent: 0 },
+    Node { size: 3, scratch: 7, parent: 2 },
+    Node { size: 3, scratch: 7, parent: 2 },
+  ]
+}
+
+// Three results, with two parents between them, can be waiting when node 5 needs the room.
+pub fn tree_c() -> List<Node> {
+  [
+    Node { size: 1 },
+    Node { size: 3, parent: 0 },
+    Node { size: 2, parent: 0 },
+    Node { size: 1, parent: 0 },
+    Node { size: 4, parent: 3 },
+    Node { size: 1, scratch: 8, parent: 3 },
+  ]
+}
+
 // The seed also picks how deep the tree is and how widely its sizes range, so that some trees are
 // full of ties and zeros. The nodes are numbered in no particular order.
 pub fn random_nodes(seed: u64, count: Int) -> List<Node> {

@@ -1,0 +1,41 @@
+// The least memory that a tree can run in, if results can wait on disk.
+
+import ./rules { is_least_budget, room_for_a_step, step_need }
+import ./tree { Node, Tree }
+
+// Returns the node whose step needs the most, or the lowest number if several do.
+fn neediest(tree: Tree) -> Int {
+  claim is_neediest(tree.nodes, result)
+
+  var found = 0, most = 0
+  for node in 0..tree.nodes.size {
+    need = need_of(tree, node)
+    if need > most {
+      found = node
+      most = need
+    }
+  }
+
+  found
+}
+
+pub spec fn is_neediest(nodes: [Node], node: Int) -> Bool {
+  0 <= node < nodes.size
+    and (every id in 0..nodes.size { step_need(nodes, id) <= step_need(nodes, node) })
+    and every id in 0..node { step_need(nodes, id) < step_need(nodes, node) }
+}
+
+pub fn least(tree: Tree) -> Int {
+  claim is_least_budget(tree.nodes, result)
+
+  need_of(tree, neediest(tree))
+}
+
+fn need_of(tree: Tree, node: Int) -> Int {
+  proved require 0 <= node < tree.nodes.size
+  claim result == step_need(tree.nodes, node) and result >= 0
+  claim never panics
+
+  proof room_for_a_step(tree, node)
+  tree.input_size(node) + tree.nodes[node].size + tree.nodes[node].scratch
+}
