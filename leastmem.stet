@@ -15,6 +15,7 @@ import ./src/rules {
   is_branch_at_a_time, is_branch_lower_bound, is_least_budget, is_lower_bound, is_valid_order,
   runs_branches_in_turn,
 }
+import ./src/spill
 import ./src/tree as trees
 
 pub type Amount = trees.Amount
@@ -24,6 +25,10 @@ pub type TreeError = trees.TreeError
 pub type Plan = plan.Plan
 pub type Step = plan.Step
 pub type OrderError = plan.OrderError
+pub type BudgetedPlan = spill.BudgetedPlan
+pub type BudgetedStep = spill.BudgetedStep
+pub type Transfer = spill.Transfer
+pub type BudgetError = budgets.BudgetError
 
 // Returns the plan that runs the nodes in the given order. It fails unless that order runs every
 // node once, after its children.
@@ -79,6 +84,16 @@ pub fn least_budget(tree: Tree) -> Int {
   claim terminates
 
   budgets.least(tree)
+}
+
+// Returns the plan that runs the nodes in the given order within a budget, and writes as little to
+// disk as that order allows. It refuses an order as `replay` does, and then a budget below the
+// least.
+pub fn replay_within(tree: Tree, order: [Int], budget: Int) -> BudgetedPlan
+    fails OrderError | BudgetError {
+  in_memory = plan.replay(tree, order)
+  budgets.check(tree, budget)
+  spill.fit(tree, in_memory, budget)
 }
 
 // An invalid order from one of our own planners is a bug, and not the caller's failure.

@@ -1,7 +1,27 @@
 // The least memory that a tree can run in, if results can wait on disk.
 
-import ./rules { is_least_budget, room_for_a_step, step_need }
+import ./rules { is_enough, is_least_budget, room_for_a_step, step_need }
 import ./tree { Node, Tree }
+
+// A budget was below the least. Of the nodes whose steps need that much, this names the lowest.
+pub data BudgetError { least: Int, node: Int }
+
+BudgetError is Shown {
+  fn text(self) -> Text { "the budget is too small, since node {@node} needs {@least}" }
+}
+
+pub spec fn BudgetError.is_true_of(self, nodes: [Node]) -> Bool {
+  is_neediest(nodes, @node) and @least == step_need(nodes, @node)
+}
+
+pub fn check(tree: Tree, budget: Int) fails BudgetError {
+  claim succeeds == is_enough(tree.nodes, budget)
+  claim if fails BudgetError(error) { error.is_true_of(tree.nodes) }
+
+  node = neediest(tree)
+  need = need_of(tree, node)
+  if budget < need { fail BudgetError { least: need, node } }
+}
 
 // Returns the node whose step needs the most, or the lowest number if several do.
 fn neediest(tree: Tree) -> Int {

@@ -86,12 +86,5 @@ test "ties and zeros: every shape of five nodes, with every choice of three size
 }
 
 test "any tree can be scaled up to the limit" (seed: u64, count: samples.SmallCount) {
-  nodes = samples.random_nodes(seed, count)
-  total = nodes.sum(node => node.size) + (nodes.map(node => node.scratch).max() else 0)
-  unit = Int.max_value() / max(total, 1)
-  _ = expect_best(nodes.map(node => Node {
-    ..node,
-    size: node.size * unit,
-    scratch: node.scratch * unit,
-  }))
+  _ = expect_best(samples.scaled_to_the_limit(samples.random_nodes(seed, count)))
 }

@@ -84,3 +84,22 @@ fn random_amount(edit rng: random.Rng, bits: Int) -> Int {
 }
 
 pub type SmallCount = Int where 1 <= it <= 8
+
+// Any valid order, picked a step at a time from the nodes that could run.
+pub fn random_order(seed: u64, nodes: [Node]) -> List<Int> {
+  var rng = random.new(seed), left = List.filled_by(nodes.size, id => Int(id)), order = List<Int>()
+  while rng.choice(left.filter(id => not left.any(child => nodes[child].parent == id)))
+      is some(next) {
+    order.push(next)
+    left.retain(id => id != next)
+  }
+
+  order
+}
+
+// The same tree, in the smallest unit that keeps its total within an Int.
+pub fn scaled_to_the_limit(nodes: [Node]) -> List<Node> {
+  total = nodes.sum(node => node.size) + (nodes.map(node => node.scratch).max() else 0)
+  unit = Int.max_value() / max(total, 1)
+  nodes.map(node => Node { ..node, size: node.size * unit, scratch: node.scratch * unit })
+}
