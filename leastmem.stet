@@ -13,7 +13,7 @@ import ./src/liu
 import ./src/plan
 import ./src/rules {
   is_branch_at_a_time, is_branch_lower_bound, is_least_budget, is_lower_bound, is_valid_order,
-  runs_branches_in_turn,
+  max_int, runs_branches_in_turn,
 }
 import ./src/spill
 import ./src/tree as trees
@@ -52,7 +52,7 @@ pub fn best_branch_plan(tree: Tree) -> Plan {
   claim never panics
   claim terminates
 
-  replay_own(tree, branches.best_order(tree))
+  replay_own(tree, branches.best_order(tree, max_int))
 }
 
 // Returns the plan with the lowest peak of all. It interleaves branches only if that lowers the
@@ -94,6 +94,18 @@ pub fn replay_within(tree: Tree, order: [Int], budget: Int) -> BudgetedPlan
   in_memory = plan.replay(tree, order)
   budgets.check(tree, budget)
   spill.fit(tree, in_memory, budget)
+}
+
+// Returns a plan within a budget, and refuses a budget below the least. Its order is the one that
+// writes least of those that finish one branch at a time, unless `best_plan`'s order writes less.
+// Some other interleaved order may write less still.
+pub fn plan_within(tree: Tree, budget: Int) -> BudgetedPlan fails BudgetError {
+  budgets.check(tree, budget)
+  by_branch = spill.fit(tree, replay_own(tree, branches.best_order(tree, budget)), budget)
+  if by_branch.written == 0 { return by_branch }
+
+  overall = spill.fit(tree, best_plan(tree), budget)
+  if overall.written < by_branch.written { overall } else { by_branch }
 }
 
 // An invalid order from one of our own planners is a bug, and not the caller's failure.

@@ -5,18 +5,23 @@ part proofs/best_branches, proofs/peaks, proofs/postorder
 import ./rules {
   branch_by_parent, branch_of_child, branch_peak_is_highest, children_are_listed, given_back,
   held_after, held_after_a_step, is_branch_at_a_time, is_branch_lower_bound, is_held, is_in_branch,
-  is_valid_order, memory_after, memory_during, position, positions, room_for, room_for_a_step,
-  root_is_above_all, runs_branches_in_turn, size_of_children, size_of_one, top_runs_last,
+  is_valid_order, max_int, memory_after, memory_during, position, positions, room_for,
+  room_for_a_step, root_is_above_all, runs_branches_in_turn, size_of_children, size_of_one,
+  top_runs_last,
 }
 import ./tree { Node, Tree }
 
-pub fn best_order(tree: Tree) -> List<Int> {
+// Returns the order that writes least within a budget. With the largest budget, which limits no
+// peak, that's also the one that peaks lowest.
+pub fn best_order(tree: Tree, budget: Int) -> List<Int> {
   claim is_valid_order(tree.nodes, result) and is_branch_at_a_time(tree.nodes, result)
-  claim every at in 0..result.size {
-    is_branch_lower_bound(tree.nodes, memory_during(tree.nodes, result, at))
+  claim if budget == max_int {
+    every at in 0..result.size {
+      is_branch_lower_bound(tree.nodes, memory_during(tree.nodes, result, at))
+    }
   }
 
-  claim runs_branches_in_turn(tree.nodes, result)
+  claim if budget == max_int { runs_branches_in_turn(tree.nodes, result) }
   claim never panics
   claim terminates
 
@@ -32,7 +37,10 @@ pub fn best_order(tree: Tree) -> List<Int> {
 
     proof positions(tree.nodes, tree.bottom_up)
     peak = plan_branch(tree, peaks, edit children[node], node)
-    peaks[node] = peak
+
+    // A branch that needs more than the budget spills the rest, so it takes no more from the
+    // others.
+    peaks[node] = min(peak, budget)
   }
 
   order = postorder(tree, children)

@@ -3,15 +3,7 @@ import leastmem {
 }
 import ./model
 import ./samples
-import ./spill_model
-
-// Each write and read in a plan, after the node whose step makes it.
-pub fn transfers(plan: BudgetedPlan) -> List<Text> {
-  plan.steps.flat_map(step => {
-    step.writes.map(out => "{step.node} writes {out.amount} of {out.node}")
-      + step.reads.map(back => "{step.node} reads {back.amount} of {back.node}")
-  })
-}
+import ./spill_model { transfers }
 
 test "a result is written in pieces, and read back at once" {
   plan = replay_within(Tree(samples.tree_a()), [3, 2, 1, 6, 5, 4, 0], 24)

@@ -90,3 +90,22 @@ pub fn least_written(nodes: [Node], order: [Int], budget: Int) -> Int {
 
   costs[0].1
 }
+
+// Each write and read in a plan, after the node whose step makes it.
+pub fn transfers(plan: BudgetedPlan) -> List<Text> {
+  plan.steps.flat_map(step => {
+    step.writes.map(out => "{step.node} writes {out.amount} of {out.node}")
+      + step.reads.map(back => "{step.node} reads {back.amount} of {back.node}")
+  })
+}
+
+// The branch-at-a-time order for a budget. It measures each branch by running it alone.
+pub fn branch_order(nodes: [Node], top: Int, budget: Int) -> List<Int> {
+  branches = children_of(nodes, top).map(child => {
+    order = branch_order(nodes, child, budget)
+    given_back = min(model.peak_of(nodes, order), budget) - nodes[child].size
+    (-given_back, child, order)
+  })
+
+  branches.sorted().flat_map(branch => branch.2) + [top]
+}

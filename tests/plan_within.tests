@@ -1,0 +1,87 @@
+import leastmem {
+  BudgetError, Node, Tree, best_branch_plan, best_plan, least_budget, plan_within, replay_within,
+}
+import ./model
+import ./samples
+import ./spill_model { transfers }
+
+test "nothing is interleaved or written if the branch-at-a-time plan fits" {
+  plan = plan_within(Tree(samples.tree_a()), each(30, Int.max_value()))
+  expect plan.order() == [3, 2, 1, 6, 5, 4, 0] and plan.peak == 30
+  expect transfers(plan).is_empty() and plan.written == 0 and plan.disk_peak == 0
+}
+
+test "nothing is written if the overall plan fits" {
+  plan = plan_within(Tree(samples.tree_a()), each(29, 24))
+  expect plan.order() == [3, 2, 6, 5, 1, 4, 0] and plan.peak == 24
+  expect transfers(plan).is_empty() and plan.written == 0 and plan.disk_peak == 0
+}
+
+test "a branch's peak counts as no more than the budget" {
+  tree = Tree(samples.tree_b())
+  plan = plan_within(tree, 10)
+  expect plan.order() == [1, 3, 4, 2, 0]
+  expect transfers(plan)
+    == ["3 writes 1 of 1", "4 writes 3 of 3", "2 reads 3 of 3", "0 reads 1 of 1"]
+  expect plan.profile() == [9, 10, 10, 10, 6]
+  expect plan.written == 4 and plan.disk_peak == 4
+  expect best_plan(tree).order() == [3, 4, 2, 1, 0] and best_branch_plan(tree) == best_plan(tree)
+}
+
+test "a budget below the least is refused" {
+  expect plan_within(Tree(samples.tree_b()), each(9, 0, -1, Int.min_value())) fails BudgetError {
+    least: 10,
+    node: 2,
+  }
+}
+
+test "a tree that needs nothing is planned within nothing" {
+  tree = Tree([Node { size: 0 }])
+  expect plan_within(tree, 0).profile() == [0]
+  expect plan_within(tree, -1) fails BudgetError { least: 0, node: 0 }
+}
+
+// Checks the choice against the model's, and returns whether it interleaves and still writes.
+fn expect_chosen(tree: Tree, budget: Int) -> Bool {
+  plan = plan_within(tree, budget)
+  spill_model.expect_runs_as_reported(tree.nodes, plan, budget)
+  by_branch = replay_within(tree, spill_model.branch_order(tree.nodes, tree.root, budget), budget)
+  overall = replay_within(tree, best_plan(tree).order(), budget)
+  expect plan == if overall.written < by_branch.written { overall } else { by_branch }
+  0 < plan.written < by_branch.written
+}
+
+test "the order that writes less is chosen, or the branch-at-a-time one if they tie" {
+  var interleaved = 0
+  for seed in 0..500 {
+    tree = Tree(samples.random_nodes(u64(seed), 30))
+    least = least_budget(tree)
+    peak = best_plan(tree).peak
+    for budget in [least, (least + peak) / 2, peak] {
+      interleaved += Int(expect_chosen(tree, budget))
+    }
+
+    expect plan_within(tree, peak).written == 0
+
+    by_branch = best_branch_plan(tree)
+    expect plan_within(tree, by_branch.peak).order() == by_branch.order()
+  }
+
+  expect interleaved >= 50
+}
+
+test "no branch-at-a-time order writes less" (seed: u64, count: samples.SmallCount) {
+  tree = Tree(samples.random_nodes(seed, count))
+  least = least_budget(tree)
+  for budget in [least, (least + best_plan(tree).peak) / 2] {
+    written = plan_within(tree, budget).written
+    for order in model.branch_orders(tree.nodes, tree.root) {
+      expect written <= replay_within(tree, order, budget).written
+    }
+  }
+}
+
+test "a plan can be scaled up to the limit" (seed: u64, count: samples.SmallCount) {
+  tree = Tree(samples.scaled_to_the_limit(samples.random_nodes(seed, count)))
+  for budget in [least_budget(tree), Int.max_value()] { _ = expect_chosen(tree, budget) }
+}
