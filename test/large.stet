@@ -1,7 +1,10 @@
 // Plans trees of a million nodes, in the shapes that would show up recursion or quadratic work, and
 // prints how long each takes.
 
-import leastmem { Node, Tree, best_branch_plan, best_plan }
+import leastmem {
+  BudgetedPlan, Node, Transfer, Tree, best_branch_plan, best_plan, least_budget, plan_within,
+  replay_within,
+}
 import random
 
 const count = 1_000_000
@@ -44,6 +47,53 @@ fn main() {
     scratch: rng.below(100_000),
     parent: rng.below(max(id, 1)),
   }))
+
+  each_leaf_writes_the_last()
+  one_result_is_written_in_pieces()
+}
+
+// Each leaf needs the whole budget, and so does the root.
+fn each_leaf_writes_the_last() {
+  tree =
+    Tree([Node { size: 0 }] + List.filled(count, Node { size: 1, scratch: count - 1, parent: 0 }))
+  plan = plan_within_least("full leaves", tree)
+  for at, step in plan.steps[..count] {
+    writes: List<Transfer> = if at == 0 { [] } else { [Transfer { node: at, amount: 1 }] }
+    if step.node != at + 1 or step.writes != writes { panic("step {at} is wrong") }
+  }
+
+  figures = (least_budget(tree), plan.steps[count].reads.size, plan.written, plan.disk_peak)
+  if figures != (count, count - 1, count - 1, count - 1) { panic("didn't expect {figures}") }
+}
+
+// Node 1 fills the budget, and then gives way a unit at a time to ever more waiting leaves.
+fn one_result_is_written_in_pieces() {
+  leaves = count - 3
+  tree = Tree(tree_of(id => match id {
+    1 => Node { size: leaves, parent: 0 }
+    2 => Node { size: 0, parent: 0 }
+    else => Node { size: 1, parent: 2 }
+  }))
+
+  plan = replay_within(tree, [1] + List.filled_by(leaves, at => count - 1 - at) + [2, 0], leaves)
+  if plan.steps.count(step => step.writes == [Transfer { node: 1, amount: 1 }]) != leaves
+      or plan.steps[count - 1].reads != [Transfer { node: 1, amount: leaves }] {
+    panic("expected each leaf to write 1 of node 1")
+  }
+}
+
+fn plan_within_least(shape: Str, tree: Tree) -> BudgetedPlan {
+  start = Clock.monotonic()
+  budget = least_budget(tree)
+  plan = plan_within(tree, budget)
+  elapsed = Clock.monotonic() - start
+  Console.print("{shape}: {plan.written} written within {budget}, in {elapsed.ms()} ms")
+  if plan.peak != budget { panic("the plan's peak isn't the least budget") }
+  if plan.steps.sum(step => step.reads.sum(back => back.amount)) != plan.written {
+    panic("what's read isn't what was written")
+  }
+
+  plan
 }
 
 // Node 0 is replaced by a root that has no size of its own.
@@ -56,7 +106,7 @@ fn tree_of(node_at: fn(Int) -> Node) -> List<Node> {
 // A node's depth in a complete binary tree that's numbered breadth first.
 fn depth(id: Int) -> Int { 63 - u64(id + 1).leading_zeros() }
 
-// Returns the branch-at-a-time peak and the overall one.
+// Makes every kind of plan, and returns the branch-at-a-time peak and the overall one.
 fn peaks(shape: Str, take nodes: List<Node>) -> (Int, Int) {
   start = Clock.monotonic()
   tree = Tree(nodes)
@@ -65,6 +115,7 @@ fn peaks(shape: Str, take nodes: List<Node>) -> (Int, Int) {
   by_branch = best_branch_plan(tree).peak
   Console.print("{shape}: {by_branch} by branch, {overall} overall, in {elapsed.ms()} ms")
   if overall > by_branch { panic("the overall plan is the worse one") }
+  _ = plan_within_least(shape, tree)
   (by_branch, overall)
 }
 
