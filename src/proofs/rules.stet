@@ -98,7 +98,7 @@ pub proof fn inputs_fit(tree: Tree, node: Int) {
   sizes_by_number(tree.nodes)
 }
 
-proof fn sizes_by_number(nodes: [Node]) {
+pub proof fn sizes_by_number(nodes: [Node]) {
   claim nodes.sum(node => node.size) == range_list(0, nodes.size).sum(id => nodes[id].size)
 }
 

@@ -1,0 +1,226 @@
+// What's on disk after some steps that follow the rules.
+
+part of spill_rules
+
+// In a valid order, a result is due at its parent's step, and is held until then.
+pub proof fn dues(tree: Tree, order: [Int], at: Int) {
+  spec nodes = tree.nodes
+
+  require is_valid_order(nodes, order), 0 <= at < order.size
+
+  claim 0 <= order[at] < nodes.size
+  claim every id in 0..nodes.size { (position(order, id) == at) == (id == order[at]) }
+  claim every id in 0..nodes.size {
+    (due(nodes, order, id) == at) == (nodes[id].parent == order[at])
+  }
+
+  claim every id in 0..nodes.size {
+    is_held(nodes, order[..at], id)
+      == (is_waiting(nodes, order, id, at) or nodes[id].parent == order[at])
+  }
+
+  positions(nodes, order)
+  prove order[order.size - 1] == tree.root
+  prove every id in 0..nodes.size { order[..at].has(id) == (position(order, id) < at) }
+}
+
+// The total of the amounts for the results that are due at a position or later.
+pub spec fn due_from(nodes: [Node], order: [Int], amounts: [Int], at: Int) -> Int {
+  range_list(0, nodes.size)
+    .sum(id => if id < amounts.size and due(nodes, order, id) >= at { amounts[id] } else { 0 })
+}
+
+// Whether these amounts could have been written before the step at a position.
+pub spec fn is_written_before(nodes: [Node], order: [Int], written: [Int], at: Int) -> Bool {
+  are_parts(nodes, written)
+    and every id in 0..nodes.size { position(order, id) < at or written[id] == 0 }
+}
+
+// A step holds what it needs, and what's left of the results that wait.
+pub proof fn memory_within(tree: Tree, order: [Int], written: [Int], at: Int) {
+  spec nodes = tree.nodes
+
+  require is_valid_order(nodes, order),
+    0 <= at < order.size,
+    is_written_before(nodes, order, written, at)
+
+  claim memory_during(nodes, order, at) - due_from(nodes, order, written, at + 1)
+    == step_need(nodes, order[at]) + left_waiting(nodes, order, written, at)
+  claim left_waiting(nodes, order, written, at) >= 0
+    and due_from(nodes, order, written, at + 1) >= 0
+
+  dues(tree, order, at)
+  prove held_after(nodes, order[..at])
+    == due_from(nodes, order, written, at + 1)
+      + size_of_children(nodes, order[at])
+      + left_waiting(nodes, order, written, at)
+}
+
+pub spec fn total_at(amounts: [Int], ids: [Int]) -> Int {
+  ids.sum(id => if 0 <= id < amounts.size { amounts[id] } else { 0 })
+}
+
+pub proof fn inputs_are_due(tree: Tree, order: [Int], written: [Int], at: Int) {
+  spec nodes = tree.nodes
+
+  require is_valid_order(nodes, order), 0 <= at < order.size, are_parts(nodes, written)
+
+  claim due_from(nodes, order, written, at)
+    == due_from(nodes, order, written, at + 1) + total_at(written, children_of(nodes, order[at]))
+
+  dues(tree, order, at)
+  filter_sum(
+    range_list(0, nodes.size),
+    id => nodes[id].parent == order[at],
+    id => if 0 <= id < written.size { written[id] } else { 0 },
+  )
+}
+
+pub proof fn reads_add_up(inputs: [Int], reads: [Transfer], written: [Int]) {
+  require are_reads_of(inputs, reads, written), every amount in written { amount >= 0 }
+  claim total_of(reads) == total_at(written, inputs)
+
+  spec ids = inputs.filter(id => 0 <= id < written.size and written[id] > 0)
+  prove reads.map(back => back.amount)
+    == ids.map(id => if 0 <= id < written.size { written[id] } else { 0 })
+  prove total_of(reads) == total_at(written, ids)
+  filter_sum(
+    inputs,
+    id => 0 <= id < written.size and written[id] > 0,
+    id => if 0 <= id < written.size { written[id] } else { 0 },
+  )
+}
+
+proof fn amounts_add_up(transfers: [Transfer], count: Int) {
+  require every each in transfers { 0 <= each.node < count }
+  decreases transfers.size
+  claim total_of(transfers) == range_list(0, count).sum(id => amount_of(transfers, id))
+
+  if transfers.last() is some(last) {
+    spec rest = transfers[..transfers.size - 1]
+    amounts_add_up(rest, count)
+    sum_differs_at(
+      range_list(0, count),
+      last.node,
+      id => amount_of(transfers, id),
+      id => amount_of(rest, id),
+    )
+  }
+}
+
+pub proof fn sum_by_number(amounts: [Int]) {
+  claim amounts.sum() == range_list(0, amounts.size).sum(id => amounts[id])
+}
+
+pub proof fn parts_fit(tree: Tree, order: [Int], amounts: [Int], at: Int) {
+  require are_parts(tree.nodes, amounts)
+  claim 0 <= due_from(tree.nodes, order, amounts, at) <= amounts.sum() <= max_int
+
+  sizes_by_number(tree.nodes)
+  sum_by_number(amounts)
+  sum_le(range_list(0, tree.nodes.size), id => amounts[id], id => tree.nodes[id].size)
+}
+
+pub spec fn adds_writes(before: [Int], writes: [Transfer], after: [Int]) -> Bool {
+  after.size == before.size
+    and every id in 0..before.size { after[id] == before[id] + amount_of(writes, id) }
+}
+
+// Whether amounts have only grown, and only for the results that wait during a step.
+pub spec fn grows_at(nodes: [Node], order: [Int], at: Int, before: [Int], after: [Int]) -> Bool {
+  before.size == nodes.size and after.size == nodes.size and every id in 0..nodes.size {
+    after[id] == before[id] or (after[id] > before[id] and is_waiting(nodes, order, id, at))
+  }
+}
+
+pub proof fn writes_are_added(
+  nodes: [Node],
+  order: [Int],
+  at: Int,
+  before: [Int],
+  writes: [Transfer],
+  after: [Int],
+) {
+  require before.size == nodes.size,
+    adds_writes(before, writes, after),
+    are_writes_in_turn(nodes, order, at, writes, after)
+  claim grows_at(nodes, order, at, before, after)
+  claim after.sum() == before.sum() + total_of(writes)
+  claim due_from(nodes, order, after, at + 1)
+    == due_from(nodes, order, before, at + 1) + total_of(writes)
+
+  prove every out in writes { out.amount > 0 and is_waiting(nodes, order, out.node, at) }
+  prove every id in 0..nodes.size {
+    amount_of(writes, id) == 0 or (amount_of(writes, id) > 0 and is_waiting(nodes, order, id, at))
+  } by {
+    amount_is_listed(writes, id)
+  }
+
+  amounts_add_up(writes, nodes.size)
+  sum_by_number(before)
+  sum_by_number(after)
+}
+
+proof fn amount_is_listed(transfers: [Transfer], id: Int) {
+  require every each in transfers { each.amount > 0 }
+  claim amount_of(transfers, id) >= 0
+  claim amount_of(transfers, id) == 0 or any each in transfers { each.node == id }
+}
+
+pub proof fn one_more_step(nodes: [Node], steps: [BudgetedStep], step: BudgetedStep) {
+  claim adds_writes(written_by(nodes, steps), step.writes, written_by(nodes, steps + [step]))
+  claim total_written(steps + [step]) == total_written(steps) + total_of(step.writes)
+  claim disk_after(steps + [step])
+    == disk_after(steps) + total_of(step.writes) - total_of(step.reads)
+}
+
+pub proof fn steps_go_on(
+  nodes: [Node],
+  order: [Int],
+  budget: Int,
+  steps: [BudgetedStep],
+  step: BudgetedStep,
+) {
+  spec more = steps + [step]
+  claim are_steps_within(nodes, order, budget, more)
+    == (are_steps_within(nodes, order, budget, steps)
+      and is_step_within(
+        nodes,
+        order,
+        budget,
+        steps.size,
+        step,
+        written_by(nodes, more),
+        disk_after(more),
+      ))
+
+  prove every at in 0..steps.size { more[..at + 1] == steps[..at + 1] and more[at] == steps[at] }
+  prove more[..steps.size + 1] == more and more[steps.size] == step
+}
+
+// What's on disk is all that was written of the results that are still to be used.
+pub proof fn disk_holds_what_is_due(tree: Tree, order: [Int], budget: Int, steps: [BudgetedStep]) {
+  spec nodes = tree.nodes
+
+  require is_valid_order(nodes, order), are_steps_within(nodes, order, budget, steps)
+  decreases steps.size
+
+  spec written = written_by(nodes, steps)
+  claim is_written_before(nodes, order, written, steps.size - 1)
+  claim total_written(steps) == written.sum()
+  claim disk_after(steps) == due_from(nodes, order, written, steps.size)
+
+  if steps.last() is some(step) {
+    spec rest = steps[..steps.size - 1]
+    prove steps == rest + [step]
+    steps_go_on(nodes, order, budget, rest, step)
+    one_more_step(nodes, rest, step)
+    disk_holds_what_is_due(tree, order, budget, rest)
+    unfold is_step_within(nodes, order, budget, rest.size, step, written, disk_after(steps))
+    writes_are_added(nodes, order, rest.size, written_by(nodes, rest), step.writes, written)
+    reads_add_up(step.frees, step.reads, written)
+    inputs_are_due(tree, order, written, rest.size)
+  } else {
+    prove every amount in written { amount == 0 }
+  }
+}
