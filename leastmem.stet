@@ -12,10 +12,11 @@ import ./src/budget as budgets
 import ./src/liu
 import ./src/plan
 import ./src/rules {
-  is_branch_at_a_time, is_branch_lower_bound, is_least_budget, is_lower_bound, is_valid_order,
-  max_int, runs_branches_in_turn,
+  is_branch_at_a_time, is_branch_lower_bound, is_enough, is_least_budget, is_lower_bound,
+  is_valid_order, max_int, runs_branches_in_turn,
 }
 import ./src/spill
+import ./src/spill_rules { is_replay_within }
 import ./src/tree as trees
 
 pub type Amount = trees.Amount
@@ -91,7 +92,18 @@ pub fn least_budget(tree: Tree) -> Int {
 // least.
 pub fn replay_within(tree: Tree, order: [Int], budget: Int) -> BudgetedPlan
     fails OrderError | BudgetError {
+  claim succeeds == (is_valid_order(tree.nodes, order) and is_enough(tree.nodes, budget))
+  claim if succeeds { is_replay_within(tree.nodes, order, budget, result) }
+  claim if fails OrderError(error) { plan.is_first_fault(tree.nodes, order, error) }
+  claim if fails BudgetError(error) {
+    is_valid_order(tree.nodes, order) and error.is_true_of(tree.nodes)
+  }
+
+  claim never panics
+  claim terminates
+
   in_memory = plan.replay(tree, order)
+  prove in_memory.order() == order and in_memory.steps.map(step => step.node) == order
   budgets.check(tree, budget)
   spill.fit(tree, in_memory, budget)
 }

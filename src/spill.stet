@@ -3,7 +3,20 @@
 //
 // What's written is what will be needed last, since that keeps its room free for the most steps.
 
+part proofs/spill
+
 import ./plan { Plan }
+import ./rules {
+  children_are_listed, children_of, held_after, is_enough, is_valid_order, max_int, memory_during,
+  position, positions, step_need,
+}
+import ./spill_rules {
+  adds_writes, are_parts, are_peaks_of, are_reads_of, are_steps_within, are_writes_in_turn,
+  disk_after, disk_during, disk_holds_what_is_due, due, due_from, dues, inputs_are_due,
+  is_replay_within, is_step_within, is_taken_before, is_waiting, left_of, left_waiting,
+  memory_within, one_more_step, parts_fit, reads_add_up, steps_go_on, total_at, total_of,
+  total_written, writes_are_added, written_by,
+}
 import ./tree { Node, Tree }
 
 // Some of a node's result, moved to or from disk. The amount is never zero.
@@ -51,54 +64,89 @@ pub fn BudgetedPlan.profile(self) -> List<Int> {
 // A result that could be written, and the position of the step that needs it.
 type Candidate { node: Int, due: Int }
 
-// The budget has to be at least the tree's least.
 pub fn fit(tree: Tree, plan: Plan, budget: Int) -> BudgetedPlan {
-  turns = list_positions(tree, plan.order())
+  proved require plan.is_sound(tree.nodes), is_enough(tree.nodes, budget)
+  claim is_replay_within(tree.nodes, plan.order(), budget, result)
+  claim never panics
+  claim terminates
+
+  spec nodes = tree.nodes
+  order = plan.order()
+  prove order == plan.steps.map(step => step.node)
+  turns = list_positions(tree, order)
 
   // A result that's been used stays in the heap. Those that still wait are all above it, and
   // writing them always makes enough room.
   var candidates = Heap<Candidate>(), written = List.filled(tree.nodes.size, 0), on_disk = 0
-  var fitted = BudgetedPlan { steps: [], peak: 0, written: 0, disk_peak: 0 }
-  for step in plan.steps {
+  var steps = List<BudgetedStep>(), peak = 0, total = 0, disk_peak = 0
+  for at, step in plan.steps {
+    invariant steps.size == at and are_steps_within(nodes, order, budget, steps)
+    invariant written == written_by(nodes, steps) and on_disk == disk_after(steps)
+    invariant total == total_written(steps) and are_peaks_of(steps, peak, disk_peak)
+    invariant is_heap(candidates.items(), is_above)
+    invariant are_candidates(nodes, order, at, candidates.items(), written)
+
+    prove step.is_replay_of(nodes, order, at)
+    proof room_can_be_made(tree, order, budget, steps)
     (reads, read_back) = list_reads(written, step.frees)
     excess = max(step.during - (on_disk - read_back) - budget, 0)
-    writes = write_out(tree, edit candidates, edit written, excess)
-    fitted.written += excess
-    fitted.disk_peak = max(fitted.disk_peak, on_disk + excess)
+    writes =
+      write_out(tree, edit candidates, edit written, excess, proof_only(order), proof_only(at))
+    proof writes_fit(tree, order, budget, steps, writes, reads, written)
+    spec old_disk_peak = disk_peak
+    total += excess
+    disk_peak = max(disk_peak, on_disk + excess)
     on_disk += excess - read_back
 
     during = step.during - on_disk
     after = step.after - on_disk
-    fitted.peak = max(fitted.peak, during)
-    fitted.steps.push(BudgetedStep {
-      node: step.node,
-      frees: step.frees,
-      during,
-      after,
-      writes,
-      reads,
-    })
+    fitted = BudgetedStep { node: step.node, frees: step.frees, during, after, writes, reads }
+    prove is_step_within(nodes, order, budget, at, fitted, written, on_disk)
+    proof step_is_added(nodes, order, budget, steps, fitted, written, on_disk)
+    proof peaks_go_on(steps, fitted, peak, old_disk_peak)
+    peak = max(peak, during)
+    steps.push(fitted)
 
+    spec old_heap = candidates.items()
     if tree.nodes[step.node].parent is some(parent) {
       candidates.push(Candidate { node: step.node, due: turns[parent] }, is_written_first)
     }
+
+    proof candidate_is_added(tree, order, at, old_heap, candidates.items(), written)
   }
 
-  fitted
+  BudgetedPlan { steps, peak, written: total, disk_peak }
 }
 
 // Each node's position in an order.
 fn list_positions(tree: Tree, order: [Int]) -> List<Int> {
+  proved require is_valid_order(tree.nodes, order)
+  claim result.size == tree.nodes.size and every id, at in result { at == position(order, id) }
+
+  proof positions(tree.nodes, order)
   var turns = List.filled(tree.nodes.size, 0)
-  for at, node in order { turns[node] = at }
+  for at, node in order {
+    invariant every id, turn in turns { position(order, id) >= at or turn == position(order, id) }
+
+    turns[node] = at
+  }
 
   turns
 }
 
 // Lists all that's been written of some results, and adds it up.
 fn list_reads(written: [Int], inputs: [Int]) -> (List<Transfer>, Int) {
+  proved require every id in inputs { 0 <= id < written.size and written[id] >= 0 }
+  proved require total_at(written, inputs) <= max_int
+  claim are_reads_of(inputs, result.0, written)
+  claim result.1 == total_at(written, inputs) and result.1 == total_of(result.0)
+  claim never panics
+
   var reads = List<Transfer>(), total = 0
-  for node in inputs {
+  for at, node in inputs {
+    invariant are_reads_of(inputs[..at], reads, written)
+    invariant total == total_at(written, inputs[..at]) and total == total_of(reads)
+
     if written[node] > 0 { reads.push(Transfer { node, amount: written[node] }) }
     total += written[node]
   }
@@ -112,16 +160,50 @@ fn write_out(
   edit candidates: Heap<Candidate>,
   edit written: List<Int>,
   excess: Int,
+  order: ProofOnly<List<Int>>,
+  at: ProofOnly<Int>,
 ) -> List<Transfer> {
+  spec nodes = tree.nodes
+
+  proved require are_parts(nodes, written), 0 <= excess <= left_waiting(nodes, order, written, at)
+  proved require is_heap(candidates.items(), is_above)
+  proved require are_candidates(nodes, order, at, candidates.items(), written)
+
+  claim total_of(result) == excess and are_writes_in_turn(nodes, order, at, result, written)
+  claim adds_writes(old written, result, written) and are_parts(nodes, written)
+  claim is_heap(candidates.items(), is_above)
+  claim are_candidates(nodes, order, at, candidates.items(), written)
+  claim never panics
+  claim terminates
+
   var writes = List<Transfer>(), wanted = excess
   while wanted > 0 {
+    invariant total_of(writes) + wanted == excess
+      and 0 <= wanted <= left_waiting(nodes, order, written, at)
+    invariant adds_writes(old written, writes, written) and are_parts(nodes, written)
+    invariant are_writes_in_turn(nodes, order, at, writes, written)
+    invariant is_heap(candidates.items(), is_above)
+    invariant are_candidates(nodes, order, at, candidates.items(), written)
+
+    // Only the last write can leave some of its result in memory.
+    invariant wanted == 0 or every out in writes { left_of(nodes, written, out.node) == 0 }
+    decreases wanted + candidates.size
+
+    spec old_heap = candidates.items()
+    spec before = written
+    proof top_is_next(nodes, order, at, old_heap, written)
     node = candidates.peek()?.node else panic("the budget is below the least")
     in_memory = tree.nodes[node].size - written[node]
-    amount = min(in_memory, wanted)
-    if amount > 0 { writes.push(Transfer { node, amount }) }
-    if amount == in_memory { candidates.pop(is_written_first) }
-    written[node] += amount
-    wanted -= amount
+    if in_memory <= wanted { candidates.pop(is_written_first) }
+    if in_memory > 0 {
+      out = Transfer { node, amount: min(in_memory, wanted) }
+      written[node] += out.amount
+      wanted -= out.amount
+      proof write_is_in_turn(nodes, order, at, writes, out, before, written)
+      writes.push(out)
+    }
+
+    proof candidates_are_kept(nodes, order, at, old_heap, candidates.items(), before, written)
   }
 
   writes
