@@ -16,7 +16,7 @@ import ./src/rules {
   is_valid_order, max_int, runs_branches_in_turn,
 }
 import ./src/spill
-import ./src/spill_rules { is_replay_within }
+import ./src/spill_rules { is_replay_within, is_write_bound }
 import ./src/tree as trees
 
 pub type Amount = trees.Amount
@@ -94,6 +94,7 @@ pub fn replay_within(tree: Tree, order: [Int], budget: Int) -> BudgetedPlan
     fails OrderError | BudgetError {
   claim succeeds == (is_valid_order(tree.nodes, order) and is_enough(tree.nodes, budget))
   claim if succeeds { is_replay_within(tree.nodes, order, budget, result) }
+  claim if succeeds { is_write_bound(tree.nodes, order, budget, result.written) }
   claim if fails OrderError(error) { plan.is_first_fault(tree.nodes, order, error) }
   claim if fails BudgetError(error) {
     is_valid_order(tree.nodes, order) and error.is_true_of(tree.nodes)

@@ -13,9 +13,9 @@ import ./rules {
 import ./spill_rules {
   adds_writes, are_parts, are_peaks_of, are_reads_of, are_steps_within, are_writes_in_turn,
   disk_after, disk_during, disk_holds_what_is_due, due, due_from, dues, inputs_are_due,
-  is_replay_within, is_step_within, is_taken_before, is_waiting, left_of, left_waiting,
-  memory_within, one_more_step, parts_fit, reads_add_up, steps_go_on, total_at, total_of,
-  total_written, writes_are_added, written_by,
+  is_replay_within, is_step_within, is_taken_before, is_waiting, is_write_bound, left_of,
+  left_waiting, memory_within, one_more_step, parts_fit, replay_writes_least, steps_go_on, total_at,
+  total_of, total_written, writes_are_added, written_by,
 }
 import ./tree { Node, Tree }
 
@@ -67,6 +67,7 @@ type Candidate { node: Int, due: Int }
 pub fn fit(tree: Tree, plan: Plan, budget: Int) -> BudgetedPlan {
   proved require plan.is_sound(tree.nodes), is_enough(tree.nodes, budget)
   claim is_replay_within(tree.nodes, plan.order(), budget, result)
+  claim is_write_bound(tree.nodes, plan.order(), budget, result.written)
   claim never panics
   claim terminates
 
@@ -115,7 +116,9 @@ pub fn fit(tree: Tree, plan: Plan, budget: Int) -> BudgetedPlan {
     proof candidate_is_added(tree, order, at, old_heap, candidates.items(), written)
   }
 
-  BudgetedPlan { steps, peak, written: total, disk_peak }
+  within = BudgetedPlan { steps, peak, written: total, disk_peak }
+  proof replay_writes_least(tree, order, budget, within)
+  within
 }
 
 // Each node's position in an order.

@@ -1,7 +1,7 @@
 // The rules for spilling, as terms for claims to use. Like those in rules.stet, they share no code
 // with what they judge, and aren't compiled.
 
-part proofs/spill_rules
+part proofs/least_writes, proofs/spill_rules
 
 import ./rules {
   children_are_listed, children_of, held_after, held_after_a_step, is_held, is_valid_order, max_int,
@@ -174,4 +174,21 @@ pub spec fn is_replay_within(nodes: [Node], order: [Int], budget: Int, plan: Bud
     and are_steps_within(nodes, order, budget, plan.steps)
     and are_peaks_of(plan.steps, plan.peak, plan.disk_peak)
     and plan.written == total_written(plan.steps)
+}
+
+// Whether every step of an order fits, if these amounts of the results are on disk while they wait.
+// Any way of spilling writes at least such amounts, whenever it writes and reads (proved.stet).
+pub spec fn makes_room(nodes: [Node], order: [Int], budget: Int, amounts: [Int]) -> Bool {
+  opaque
+
+  are_parts(nodes, amounts) and every at in 0..order.size {
+    step_need(nodes, order[at]) + left_waiting(nodes, order, amounts, at) <= budget
+  }
+}
+
+// Whether every way of fitting an order within a budget writes at least this much.
+pub spec fn is_write_bound(nodes: [Node], order: [Int], budget: Int, bound: Int) -> Bool {
+  every amounts: List<Int> {
+    if makes_room(nodes, order, budget, amounts) { bound <= amounts.sum() }
+  }
 }
