@@ -53,6 +53,7 @@ pub fn best_branch_plan(tree: Tree) -> Plan {
   claim never panics
   claim terminates
 
+  proof rules.largest_budget_is_enough(tree)
   replay_own(tree, branches.best_order(tree, max_int))
 }
 

@@ -4,16 +4,17 @@ part proofs/best_branches, proofs/peaks, proofs/postorder
 
 import ./rules {
   branch_by_parent, branch_of_child, branch_peak_is_highest, children_are_listed, given_back,
-  held_after, held_after_a_step, is_branch_at_a_time, is_branch_lower_bound, is_held, is_in_branch,
-  is_valid_order, max_int, memory_after, memory_during, position, positions, room_for,
-  room_for_a_step, root_is_above_all, runs_branches_in_turn, size_of_children, size_of_one,
-  top_runs_last,
+  given_back_within, held_after, held_after_a_step, is_branch_at_a_time, is_branch_lower_bound,
+  is_enough, is_held, is_in_branch, is_valid_order, max_int, memory_after, memory_during, position,
+  positions, room_for, room_for_a_step, root_is_above_all, runs_branches_in_turn,
+  runs_branches_in_turn_within, size_of_children, size_of_one, step_need, top_runs_last,
 }
 import ./tree { Node, Tree }
 
 // Returns the order that writes least within a budget. With the largest budget, which limits no
 // peak, that's also the one that peaks lowest.
 pub fn best_order(tree: Tree, budget: Int) -> List<Int> {
+  proved require is_enough(tree.nodes, budget)
   claim is_valid_order(tree.nodes, result) and is_branch_at_a_time(tree.nodes, result)
   claim if budget == max_int {
     every at in 0..result.size {
@@ -22,6 +23,7 @@ pub fn best_order(tree: Tree, budget: Int) -> List<Int> {
   }
 
   claim if budget == max_int { runs_branches_in_turn(tree.nodes, result) }
+  claim runs_branches_in_turn_within(tree.nodes, result, budget)
   claim never panics
   claim terminates
 
@@ -30,32 +32,29 @@ pub fn best_order(tree: Tree, budget: Int) -> List<Int> {
   for at, node in tree.bottom_up {
     invariant are_children(tree.nodes, children) and peaks.size == tree.nodes.size
     invariant every id in tree.bottom_up[..at] {
-      is_planned(tree.nodes, peaks, children[id], id, peaks[id])
+      is_planned(tree.nodes, peaks, children[id], id, peaks[id], budget)
     }
 
     invariant every id in tree.bottom_up[at..] { children[id] == tree.children[id] }
 
     proof positions(tree.nodes, tree.bottom_up)
-    peak = plan_branch(tree, peaks, edit children[node], node)
-
-    // A branch that needs more than the budget spills the rest, so it takes no more from the
-    // others.
-    peaks[node] = min(peak, budget)
+    peak = plan_branch(tree, peaks, edit children[node], node, budget)
+    peaks[node] = peak
   }
 
   order = postorder(tree, children)
-  proof no_branch_order_is_better(tree, children, peaks, order)
-  proof branches_run_in_turn(tree, children, peaks, order)
+  proof no_branch_order_is_better(tree, children, peaks, order, budget)
+  proof branches_run_in_turn(tree, children, peaks, order, budget)
   order
 }
 
 // Puts a node's children in their best order, given their branches' peaks, and returns its own.
-fn plan_branch(tree: Tree, peaks: [Int], edit children: List<Int>, node: Int) -> Int {
+fn plan_branch(tree: Tree, peaks: [Int], edit children: List<Int>, node: Int, budget: Int) -> Int {
   proved require 0 <= node < tree.nodes.size, peaks.size == tree.nodes.size
-  proved require children == tree.children[node]
+  proved require children == tree.children[node], step_need(tree.nodes, node) <= budget
   proved require every child in children { 0 <= peaks[child] <= room_for(tree.nodes, child) }
   claim lists_children(tree.nodes, children, node)
-  claim is_planned(tree.nodes, peaks, children, node, result)
+  claim is_planned(tree.nodes, peaks, children, node, result, budget)
   claim never panics
 
   proof children_are_listed(tree.nodes, node)
@@ -77,7 +76,8 @@ fn plan_branch(tree: Tree, peaks: [Int], edit children: List<Int>, node: Int) ->
     held += tree.nodes[child].size
   }
 
-  max(peak, held + tree.nodes[node].size + tree.nodes[node].scratch)
+  // A branch that needs more than the budget spills the rest, whenever it runs.
+  min(max(peak, held + tree.nodes[node].size + tree.nodes[node].scratch), budget)
 }
 
 // Lists each node right after its branches. It works backward from the root, without recursion.

@@ -133,6 +133,25 @@ pub spec fn runs_branches_in_turn(nodes: [Node], order: [Int]) -> Bool {
   }
 }
 
+// What a branch gives back, if its own peak counts as no more than a budget.
+pub spec fn given_back_within(nodes: [Node], order: [Int], top: Int, budget: Int) -> Int {
+  node = nodes.get(top) else return 0
+  min(given_back(nodes, order, top), budget - node.size)
+}
+
+// The same rule for two branches with one parent, by what they give back within a budget.
+pub spec fn runs_branches_in_turn_within(nodes: [Node], order: [Int], budget: Int) -> Bool {
+  every high in 0..nodes.size {
+    every low in 0..high {
+      if nodes[low].parent == nodes[high].parent {
+        (position(order, low) < position(order, high))
+          == (given_back_within(nodes, order, low, budget)
+            >= given_back_within(nodes, order, high, budget))
+      }
+    }
+  }
+}
+
 // Whether every valid order has a step that needs at least this much memory.
 pub spec fn is_lower_bound(nodes: [Node], bound: Int) -> Bool {
   every order: List<Int> {

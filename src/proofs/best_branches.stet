@@ -1,14 +1,14 @@
 // Why no order that finishes one branch at a time peaks lower than the planner's.
 //
 // In any such order, a branch runs on top of results that don't change, and needs at least its
-// planned peak above those. In the planner's order it needs no more.
+// planned peak above those. In the planner's order it needs no more, unless a budget capped it.
 
 part of branches
 
-spec fn are_planned(nodes: [Node], children: [List<Int>], peaks: [Int]) -> Bool {
-  are_children(nodes, children)
-    and peaks.size == nodes.size
-    and every id in 0..nodes.size { is_planned(nodes, peaks, children[id], id, peaks[id]) }
+spec fn are_planned(nodes: [Node], children: [List<Int>], peaks: [Int], budget: Int) -> Bool {
+  are_children(nodes, children) and peaks.size == nodes.size and every id in 0..nodes.size {
+    is_planned(nodes, peaks, children[id], id, peaks[id], budget)
+  }
 }
 
 // The memory in use if a branch reaches just its planned peak.
@@ -131,10 +131,13 @@ proof fn summit_is_reached(
   peaks: [Int],
   order: [Int],
   top: Int,
+  budget: Int,
 ) {
   spec nodes = tree.nodes
 
-  require are_planned(nodes, children, peaks), is_valid_order(nodes, order), is_nested(nodes, order)
+  require are_planned(nodes, children, peaks, budget),
+    is_valid_order(nodes, order),
+    is_nested(nodes, order)
   require 0 <= top < nodes.size
   decreases position(order, top)
 
@@ -145,15 +148,15 @@ proof fn summit_is_reached(
 
   positions(nodes, order)
   spec list = children[top]
-  prove lists_children(nodes, list, top) and is_planned(nodes, peaks, list, top, peaks[top])
-  if range_list(0, list.size).first_where(at => need(nodes, peaks, list, at) == peaks[top])
+  prove lists_children(nodes, list, top) and is_planned(nodes, peaks, list, top, peaks[top], budget)
+  if range_list(0, list.size).first_where(at => need(nodes, peaks, list, at) >= peaks[top])
       is some(end) {
     spec child = list[last_to_run(order, list, end)]
     size_by_number(nodes, list[..end + 1])
     prove size_of(nodes, list[..end + 1]) <= inputs_by(nodes, order, top, position(order, child))
     memory_after_a_child(tree, order, child, top)
     prove summit(nodes, peaks, order, child) >= summit(nodes, peaks, order, top)
-    summit_is_reached(tree, children, peaks, order, child)
+    summit_is_reached(tree, children, peaks, order, child, budget)
     prove every id in order {
       if is_in_branch(nodes, id, child) { is_in_branch(nodes, id, top) }
     } by {
@@ -173,22 +176,28 @@ proof fn summit_is_not_passed(
   order: [Int],
   node: Int,
   top: Int,
+  budget: Int,
 ) {
   spec nodes = tree.nodes
 
-  require are_planned(nodes, children, peaks), is_valid_order(nodes, order), is_nested(nodes, order)
+  require are_planned(nodes, children, peaks, budget),
+    is_valid_order(nodes, order),
+    is_nested(nodes, order)
   require keeps_sibling_order(children, order), is_in_branch(nodes, node, top)
+  require 0 <= top < nodes.size, not is_capped(peaks[top], budget)
   decreases order.size - position(order, node)
 
   claim memory_during(nodes, order, position(order, node)) <= summit(nodes, peaks, order, node)
   claim summit(nodes, peaks, order, node) <= summit(nodes, peaks, order, top)
+  claim 0 <= node < nodes.size and peaks[node] <= peaks[top]
 
   positions(nodes, order)
   memory_of_own_step(tree, order, node)
   if node != top and nodes[node].parent is some(parent) {
+    summit_is_not_passed(tree, children, peaks, order, parent, top, budget)
     spec list = children[parent]
     prove lists_children(nodes, list, parent)
-      and is_planned(nodes, peaks, list, parent, peaks[parent])
+      and is_planned(nodes, peaks, list, parent, peaks[parent], budget)
     if list.find(node) is some(at) {
       size_by_number(nodes, list[..at + 1])
       prove every id in 0..nodes.size {
@@ -203,26 +212,34 @@ proof fn summit_is_not_passed(
     }
 
     memory_after_a_child(tree, order, node, parent)
-    summit_is_not_passed(tree, children, peaks, order, parent, top)
   }
 }
 
-proof fn no_branch_order_is_better(tree: Tree, children: [List<Int>], peaks: [Int], order: [Int]) {
+proof fn no_branch_order_is_better(
+  tree: Tree,
+  children: [List<Int>],
+  peaks: [Int],
+  order: [Int],
+  budget: Int,
+) {
   spec nodes = tree.nodes
 
-  require are_planned(nodes, children, peaks), is_valid_order(nodes, order)
+  require are_planned(nodes, children, peaks, budget), is_valid_order(nodes, order)
   require is_branch_at_a_time(nodes, order), keeps_sibling_order(children, order)
 
-  claim every at in 0..order.size {
-    is_branch_lower_bound(nodes, memory_during(nodes, order, at))
+  claim if budget == max_int {
+    every at in 0..order.size {
+      is_branch_lower_bound(nodes, memory_during(nodes, order, at))
+    }
   }
 
+  if budget != max_int { return }
   positions(nodes, order)
   branch_at_a_time_is_nested(tree, order)
   only_the_root_is_left(tree, order)
   prove every at in 0..order.size { memory_during(nodes, order, at) <= peaks[tree.root] } by {
     root_is_above_all(tree, order[at])
-    summit_is_not_passed(tree, children, peaks, order, order[at], tree.root)
+    summit_is_not_passed(tree, children, peaks, order, order[at], tree.root, budget)
   }
 
   prove every other: List<Int> {
@@ -231,7 +248,7 @@ proof fn no_branch_order_is_better(tree: Tree, children: [List<Int>], peaks: [In
     }
   } by {
     only_the_root_is_left(tree, other)
-    summit_is_reached(tree, children, peaks, other, tree.root)
+    summit_is_reached(tree, children, peaks, other, tree.root, budget)
   }
 }
 
@@ -241,38 +258,52 @@ proof fn drop_is_given_back(
   peaks: [Int],
   order: [Int],
   top: Int,
+  budget: Int,
 ) {
   spec nodes = tree.nodes
 
-  require are_planned(nodes, children, peaks), is_valid_order(nodes, order), is_nested(nodes, order)
+  require are_planned(nodes, children, peaks, budget),
+    is_valid_order(nodes, order),
+    is_nested(nodes, order)
   require keeps_sibling_order(children, order), 0 <= top < nodes.size
 
-  claim given_back(nodes, order, top) == drop_of(nodes, peaks, top)
+  claim given_back(nodes, order, top) >= drop_of(nodes, peaks, top)
+  claim given_back(nodes, order, top) == drop_of(nodes, peaks, top) or is_capped(peaks[top], budget)
 
   positions(nodes, order)
-  summit_is_reached(tree, children, peaks, order, top)
+  summit_is_reached(tree, children, peaks, order, top, budget)
   prove every at in 0..order.size {
-    if is_in_branch(nodes, order[at], top) {
+    if is_in_branch(nodes, order[at], top) and not is_capped(peaks[top], budget) {
       memory_during(nodes, order, at) <= summit(nodes, peaks, order, top)
     }
   } by {
-    summit_is_not_passed(tree, children, peaks, order, order[at], top)
+    summit_is_not_passed(tree, children, peaks, order, order[at], top, budget)
   }
 
   branch_peak_is_highest(nodes, order, top, order.size)
 }
 
-proof fn branches_run_in_turn(tree: Tree, children: [List<Int>], peaks: [Int], order: [Int]) {
+proof fn branches_run_in_turn(
+  tree: Tree,
+  children: [List<Int>],
+  peaks: [Int],
+  order: [Int],
+  budget: Int,
+) {
   spec nodes = tree.nodes
 
-  require are_planned(nodes, children, peaks), is_valid_order(nodes, order)
+  require are_planned(nodes, children, peaks, budget), is_valid_order(nodes, order)
   require is_branch_at_a_time(nodes, order), keeps_sibling_order(children, order)
 
-  claim runs_branches_in_turn(nodes, order)
+  claim runs_branches_in_turn_within(nodes, order, budget)
+  claim if budget == max_int { runs_branches_in_turn(nodes, order) }
 
   branch_at_a_time_is_nested(tree, order)
-  prove every id in 0..nodes.size { given_back(nodes, order, id) == drop_of(nodes, peaks, id) } by {
-    drop_is_given_back(tree, children, peaks, order, id)
+  prove every id in 0..nodes.size {
+    given_back_within(nodes, order, id, budget) == drop_of(nodes, peaks, id)
+      and if budget == max_int { given_back(nodes, order, id) == drop_of(nodes, peaks, id) }
+  } by {
+    drop_is_given_back(tree, children, peaks, order, id, budget)
   }
 
   prove every high in 0..nodes.size {
@@ -284,7 +315,7 @@ proof fn branches_run_in_turn(tree: Tree, children: [List<Int>], peaks: [Int], o
   } by {
     if nodes[low].parent is some(parent) {
       prove lists_children(nodes, children[parent], parent)
-      prove is_planned(nodes, peaks, children[parent], parent, peaks[parent])
+      prove is_planned(nodes, peaks, children[parent], parent, peaks[parent], budget)
     }
   }
 }

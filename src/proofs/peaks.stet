@@ -22,17 +22,29 @@ spec fn goes_first(nodes: [Node], peaks: [Int], a: Int, b: Int) -> Bool {
     or (drop_of(nodes, peaks, a) == drop_of(nodes, peaks, b) and a < b)
 }
 
+// Whether a branch may need more than its planned peak.
+spec fn is_capped(peak: Int, budget: Int) -> Bool { peak == budget and budget < max_int }
+
 // Whether a node's children are in order, and its peak is the most that one of them or its own step
-// needs.
-spec fn is_planned(nodes: [Node], peaks: [Int], list: [Int], node: Int, peak: Int) -> Bool {
+// needs, or the budget if that's less.
+spec fn is_planned(
+  nodes: [Node],
+  peaks: [Int],
+  list: [Int],
+  node: Int,
+  peak: Int,
+  budget: Int,
+) -> Bool {
   if not 0 <= node < nodes.size { return false }
   own = size_of_children(nodes, node) + nodes[node].size + nodes[node].scratch
   (every j in 0..list.size {
     every i in 0..j { goes_first(nodes, peaks, list[i], list[j]) }
   })
-    and 0 <= own <= peak <= room_for(nodes, node)
-    and (every at in 0..list.size { need(nodes, peaks, list, at) <= peak })
-    and (peak == own or any at in 0..list.size { need(nodes, peaks, list, at) == peak })
+    and 0 <= own <= peak <= min(room_for(nodes, node), budget)
+    and (every at in 0..list.size {
+      need(nodes, peaks, list, at) <= peak or is_capped(peak, budget)
+    })
+    and (peak == own or any at in 0..list.size { need(nodes, peaks, list, at) >= peak })
 }
 
 // A sum over a list of different nodes is a sum over all the nodes that leaves out the rest.
