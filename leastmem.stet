@@ -13,10 +13,10 @@ import ./src/liu
 import ./src/plan
 import ./src/rules {
   is_branch_at_a_time, is_branch_lower_bound, is_enough, is_least_budget, is_lower_bound,
-  is_valid_order, max_int, runs_branches_in_turn,
+  is_valid_order, max_int, runs_branches_in_turn, runs_branches_in_turn_within,
 }
 import ./src/spill
-import ./src/spill_rules { is_replay_within, is_write_bound }
+import ./src/spill_rules { is_branch_write_bound, is_replay_within, is_write_bound }
 import ./src/tree as trees
 
 pub type Amount = trees.Amount
@@ -114,11 +114,39 @@ pub fn replay_within(tree: Tree, order: [Int], budget: Int) -> BudgetedPlan
 // writes least of those that finish one branch at a time, unless `best_plan`'s order writes less.
 // Some other interleaved order may write less still.
 pub fn plan_within(tree: Tree, budget: Int) -> BudgetedPlan fails BudgetError {
+  spec nodes = tree.nodes
+
+  claim succeeds == is_enough(nodes, budget)
+  claim if fails BudgetError(error) { error.is_true_of(nodes) }
+  claim if succeeds { is_replay_within(nodes, result.order(), budget, result) }
+  claim if succeeds {
+    is_write_bound(nodes, result.order(), budget, result.written)
+  }
+
+  claim if succeeds {
+    is_write_bound(nodes, best_plan(tree).order(), budget, result.written)
+  }
+
+  claim if succeeds { is_branch_write_bound(nodes, budget, result.written) }
+
+  // The overall order is only chosen if every branch-at-a-time order writes more.
+  claim if succeeds {
+    (is_branch_at_a_time(nodes, result.order())
+        and runs_branches_in_turn_within(nodes, result.order(), budget))
+      or (result.order() == best_plan(tree).order()
+        and is_branch_write_bound(nodes, budget, result.written + 1))
+  }
+
+  claim never panics
+  claim terminates
+
   budgets.check(tree, budget)
   by_branch = spill.fit(tree, replay_own(tree, branches.best_order(tree, budget)), budget)
+  prove is_branch_write_bound(nodes, budget, by_branch.written)
   if by_branch.written == 0 { return by_branch }
 
   overall = spill.fit(tree, best_plan(tree), budget)
+  proof spill_rules.lower_bounds_hold(nodes, budget, by_branch.written, overall.written)
   if overall.written < by_branch.written { overall } else { by_branch }
 }
 

@@ -1,13 +1,22 @@
 // Finds the best order that finishes one branch at a time (Liu, 1986).
 
-part proofs/best_branches, proofs/peaks, proofs/postorder
+part proofs/best_branches
+part proofs/branch_totals
+part proofs/branch_writes
+part proofs/peaks
+part proofs/postorder
 
 import ./rules {
-  branch_by_parent, branch_of_child, branch_peak_is_highest, children_are_listed, given_back,
-  given_back_within, held_after, held_after_a_step, is_branch_at_a_time, is_branch_lower_bound,
-  is_enough, is_held, is_in_branch, is_valid_order, max_int, memory_after, memory_during, position,
-  positions, room_for, room_for_a_step, root_is_above_all, runs_branches_in_turn,
-  runs_branches_in_turn_within, size_of_children, size_of_one, step_need, top_runs_last,
+  branch_by_parent, branch_of_child, branch_peak_is_highest, branches_are_apart,
+  children_are_listed, given_back, given_back_within, held_after, held_after_a_step,
+  is_branch_at_a_time, is_branch_lower_bound, is_enough, is_held, is_in_branch, is_valid_order,
+  max_int, memory_after, memory_during, position, positions, room_for, room_for_a_step,
+  root_is_above_all, runs_branches_in_turn, runs_branches_in_turn_within, size_of_children,
+  size_of_one, step_need, top_runs_last,
+}
+import ./spill_rules {
+  are_parts, is_branch_write_bound, is_waiting, left_of, left_waiting, makes_room, sum_by_number,
+  total_at,
 }
 import ./tree { Node, Tree }
 
@@ -23,6 +32,11 @@ pub fn best_order(tree: Tree, budget: Int) -> List<Int> {
   }
 
   claim if budget == max_int { runs_branches_in_turn(tree.nodes, result) }
+  claim any amounts: List<Int> {
+    makes_room(tree.nodes, result, budget, amounts)
+      and is_branch_write_bound(tree.nodes, budget, amounts.sum())
+  }
+
   claim runs_branches_in_turn_within(tree.nodes, result, budget)
   claim never panics
   claim terminates
@@ -44,6 +58,7 @@ pub fn best_order(tree: Tree, budget: Int) -> List<Int> {
 
   order = postorder(tree, children)
   proof no_branch_order_is_better(tree, children, peaks, order, budget)
+  proof no_branch_order_writes_less(tree, children, peaks, order, budget)
   proof branches_run_in_turn(tree, children, peaks, order, budget)
   order
 }

@@ -66,6 +66,7 @@ type Candidate { node: Int, due: Int }
 
 pub fn fit(tree: Tree, plan: Plan, budget: Int) -> BudgetedPlan {
   proved require plan.is_sound(tree.nodes), is_enough(tree.nodes, budget)
+  claim result.order() == plan.order()
   claim is_replay_within(tree.nodes, plan.order(), budget, result)
   claim is_write_bound(tree.nodes, plan.order(), budget, result.written)
   claim never panics

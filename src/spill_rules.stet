@@ -4,8 +4,9 @@
 part proofs/least_writes, proofs/spill_rules
 
 import ./rules {
-  children_are_listed, children_of, held_after, held_after_a_step, is_held, is_valid_order, max_int,
-  memory_during, position, positions, size_of_children, sizes_by_number, step_need,
+  children_are_listed, children_of, held_after, held_after_a_step, is_branch_at_a_time, is_held,
+  is_valid_order, max_int, memory_during, position, positions, size_of_children, sizes_by_number,
+  step_need,
 }
 import ./spill { BudgetedPlan, BudgetedStep, Transfer }
 import ./tree { Node, Tree }
@@ -190,5 +191,14 @@ pub spec fn makes_room(nodes: [Node], order: [Int], budget: Int, amounts: [Int])
 pub spec fn is_write_bound(nodes: [Node], order: [Int], budget: Int, bound: Int) -> Bool {
   every amounts: List<Int> {
     if makes_room(nodes, order, budget, amounts) { bound <= amounts.sum() }
+  }
+}
+
+// The same, for all the orders that finish one branch at a time.
+pub spec fn is_branch_write_bound(nodes: [Node], budget: Int, bound: Int) -> Bool {
+  every order: List<Int> {
+    if is_valid_order(nodes, order) and is_branch_at_a_time(nodes, order) {
+      is_write_bound(nodes, order, budget, bound)
+    }
   }
 }

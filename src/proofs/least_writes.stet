@@ -177,3 +177,10 @@ proof fn all_are_due(nodes: [Node], order: [Int], amounts: [Int]) {
 
   sum_by_number(amounts)
 }
+
+pub proof fn lower_bounds_hold(nodes: [Node], budget: Int, bound: Int, lower: Int) {
+  require is_branch_write_bound(nodes, budget, bound)
+  claim if lower < bound {
+    is_branch_write_bound(nodes, budget, lower) and is_branch_write_bound(nodes, budget, lower + 1)
+  }
+}
