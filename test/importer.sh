@@ -15,7 +15,10 @@ cat > src/main.stet <<'END'
 must not panic
 must terminate
 
-import vendor/leastmem { Amount, Node, Tree, best_branch_plan, best_plan, replay }
+import vendor/leastmem {
+  Amount, BudgetError, Node, OrderError, Tree, best_branch_plan, best_plan, least_budget,
+  plan_within, replay, replay_within,
+}
 
 // The caller makes every call that the package offers.
 fn plans_work() -> Bool {
@@ -29,6 +32,23 @@ fn refusals_work() -> Bool {
   no_tree = { _ = Tree([]); "" } catch error { "{error}" }
   no_order = { _ = replay(Tree([Node { size: 1 }]), []); "" } catch error { "{error}" }
   no_tree == "a tree needs at least one node" and no_order == "node 0 never runs"
+}
+
+fn budgets_work() -> Bool {
+  leaf = Node { size: 1, scratch: 4, parent: 0 }
+  tree = Tree([Node { size: 1 }, leaf, leaf])
+  plan = plan_within(tree, least_budget(tree))
+  refusal = { _ = replay_within(tree, plan.order(), 4); "" } catch error {
+    match error {
+      BudgetError(too_small) => "{too_small}"
+      OrderError(_) => ""
+    }
+  }
+
+  plan.profile() == [5, 5, 3]
+    and plan.written == 1
+    and plan == replay_within(tree, plan.order(), 5)
+    and refusal == "the budget is too small, since node 1 needs 5"
 }
 
 // It also runs the library functions that the package's proofs mention, since that changes what
@@ -45,7 +65,7 @@ fn library_works(ids: [u8]) -> Bool {
 }
 
 fn main() -> u8 {
-  if plans_work() and refusals_work() and library_works([1, 2]) { 0 } else { 1 }
+  if plans_work() and refusals_work() and budgets_work() and library_works([1, 2]) { 0 } else { 1 }
 }
 END
 
