@@ -1,8 +1,16 @@
 // The harm that a plan must never do to a caller who follows it. This file is only here for its
 // proofs, and the package's users can't import it.
 
-import ./leastmem { Plan, Tree, best_branch_plan, best_plan, replay }
-import ./src/rules { is_branch_at_a_time }
+part src/budget_laws
+
+import ./leastmem { BudgetedPlan, BudgetedStep, Plan, Tree, best_branch_plan, best_plan, replay }
+import ./src/rules {
+  children_of, held_after_a_step, is_branch_at_a_time, is_held, size_of_children,
+}
+import ./src/spill_rules {
+  amount_of, due, dues, is_replay_within, no_more_is_written, step_of_a_plan, total_of,
+  transfers_of_a_result, written_by,
+}
 
 // No caller can find an order of their own that needs less memory.
 pub proof fn no_replay_peaks_lower(tree: Tree, order: List<Int>) {

@@ -224,3 +224,92 @@ pub proof fn disk_holds_what_is_due(tree: Tree, order: [Int], budget: Int, steps
     prove every amount in written { amount == 0 }
   }
 }
+
+pub proof fn step_of_a_plan(tree: Tree, order: [Int], budget: Int, plan: BudgetedPlan, at: Int) {
+  spec nodes = tree.nodes
+
+  require is_replay_within(nodes, order, budget, plan), 0 <= at < plan.steps.size
+
+  spec step = plan.steps[at]
+  spec before = plan.steps[..at]
+  spec after = plan.steps[..at + 1]
+  claim is_step_within(nodes, order, budget, at, step, written_by(nodes, after), disk_after(after))
+  claim adds_writes(written_by(nodes, before), step.writes, written_by(nodes, after))
+  claim disk_after(after) == disk_after(before) + total_of(step.writes) - total_of(step.reads)
+
+  prove after == before + [step]
+  one_more_step(nodes, before, step)
+}
+
+proof fn read_of_a_result(nodes: [Node], node: Int, reads: [Transfer], written: [Int], id: Int) {
+  require are_reads_of(children_of(nodes, node), reads, written),
+    are_parts(nodes, written),
+    0 <= id < nodes.size
+  claim amount_of(reads, id) == if nodes[id].parent == node { written[id] } else { 0 }
+
+  children_are_listed(nodes, node)
+  unfold are_reads_of(children_of(nodes, node), reads, written)
+  spec ids =
+    children_of(nodes, node).filter(child => 0 <= child < written.size and written[child] > 0)
+  prove ids.has(id) == (nodes[id].parent == node and written[id] > 0)
+  if ids.find(id) is some(at) {
+    prove every i, back in reads { i == at or back.node != id }
+    sum_differs_at(reads, at, each => if each.node == id { each.amount } else { 0 }, _ => 0)
+  } else {
+    prove every back in reads { back.node != id }
+  }
+}
+
+// What one step of a plan writes and reads of one result.
+pub proof fn transfers_of_a_result(
+  tree: Tree,
+  order: [Int],
+  budget: Int,
+  plan: BudgetedPlan,
+  at: Int,
+  id: Int,
+) {
+  spec nodes = tree.nodes
+
+  require is_replay_within(nodes, order, budget, plan),
+    0 <= at < plan.steps.size,
+    0 <= id < nodes.size
+
+  spec step = plan.steps[at]
+  spec before = written_by(nodes, plan.steps[..at])
+  spec after = written_by(nodes, plan.steps[..at + 1])
+  claim after[id] == before[id] + amount_of(step.writes, id) and after[id] <= nodes[id].size
+  claim after[id] == before[id] or (after[id] > before[id] and is_waiting(nodes, order, id, at))
+  claim amount_of(step.reads, id) == if due(nodes, order, id) == at { before[id] } else { 0 }
+
+  step_of_a_plan(tree, order, budget, plan, at)
+  unfold is_step_within(nodes, order, budget, at, step, after, disk_after(plan.steps[..at + 1]))
+  writes_are_added(nodes, order, at, before, step.writes, after)
+  read_of_a_result(nodes, step.node, step.reads, after, id)
+  dues(tree, order, at)
+}
+
+// Once a result is due, no more of it is written.
+pub proof fn no_more_is_written(
+  tree: Tree,
+  order: [Int],
+  budget: Int,
+  plan: BudgetedPlan,
+  at: Int,
+  id: Int,
+) {
+  spec nodes = tree.nodes
+
+  require is_replay_within(nodes, order, budget, plan),
+    0 <= at <= plan.steps.size,
+    0 <= id < nodes.size
+  require due(nodes, order, id) <= at
+  decreases plan.steps.size - at
+
+  claim written_by(nodes, plan.steps)[id] == written_by(nodes, plan.steps[..at])[id]
+
+  if at < plan.steps.size {
+    transfers_of_a_result(tree, order, budget, plan, at, id)
+    no_more_is_written(tree, order, budget, plan, at + 1, id)
+  }
+}
