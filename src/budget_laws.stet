@@ -105,27 +105,102 @@ pub proof fn writes_are_read_back_once(
   if id == tree.root { no_more_is_written(tree, order, budget, plan, 0, id) }
 }
 
-proof fn disk_holds_what_was_written(
+// A way of spilling, in full, is how much of each result is on disk while each step runs. It may
+// write early, read early, and write again what it has read.
+spec fn is_way_of_spilling(nodes: [Node], order: [Int], budget: Int, disks: [List<Int>]) -> Bool {
+  disks.size == order.size and every at, disk in disks {
+    are_parts(nodes, disk)
+      and memory_during(nodes, order, at) - disk.sum() <= budget
+      and every id in 0..nodes.size {
+        disk[id] == 0 or (is_held(nodes, order[..at], id) and nodes[id].parent != order[at])
+      }
+  }
+}
+
+// It has to write of a result at least the most that it ever has on disk.
+spec fn most_on_disk(disks: [List<Int>], id: Int) -> Int {
+  decreases disks.size
+  claim result >= 0 and every disk in disks { (disk.get(id) else 0) <= result }
+  claim result == 0 or any disk in disks { disk.get(id) == result }
+
+  last = disks.last() else return 0
+  max(most_on_disk(disks[..disks.size - 1], id), last.get(id) else 0)
+}
+
+// No caller can run the same order within the same budget, and write less.
+pub proof fn no_way_of_spilling_writes_less(
   tree: Tree,
   order: List<Int>,
   budget: Int,
   plan: BudgetedPlan,
-  count: Int,
-  id: Int,
+  disks: List<List<Int>>,
 ) {
   spec nodes = tree.nodes
 
   require is_replay_within(nodes, order, budget, plan),
-    0 <= count <= plan.steps.size,
-    0 <= id < nodes.size
-  decreases count
+    is_way_of_spilling(nodes, order, budget, disks)
 
-  spec steps = plan.steps[..count]
-  claim on_disk(steps, id)
-    == if due(nodes, order, id) >= count { written_by(nodes, steps)[id] } else { 0 }
+  spec theirs = range_list(0, nodes.size).map(id => most_on_disk(disks, id))
+  claim plan.written <= theirs.sum()
 
-  if count > 0 {
-    disk_holds_what_was_written(tree, order, budget, plan, count - 1, id)
-    transfers_of_a_result(tree, order, budget, plan, count - 1, id)
+  prove are_parts(nodes, theirs)
+  prove every at in 0..order.size {
+    step_need(nodes, order[at]) + left_waiting(nodes, order, theirs, at) <= budget
+  } by {
+    spec disk = disks[at]
+    prove are_parts(nodes, disk)
+    prove every id in 0..nodes.size { disk[id] == 0 or is_waiting(nodes, order, id, at) } by {
+      dues(tree, order, at)
+    }
+
+    prove every id in 0..nodes.size { disk[id] <= theirs[id] }
+    more_on_disk_leaves_less(tree, order, disk, theirs, at)
+  }
+
+  prove makes_room(nodes, order, budget, theirs)
+  replay_writes_least(tree, order, budget, plan)
+}
+
+// Nor can a recursive evaluator write less than the chosen plan, and nor can the overall order.
+pub proof fn no_rival_replay_writes_less(tree: Tree, order: List<Int>, budget: Int) {
+  require is_branch_at_a_time(tree.nodes, order) or order == best_plan(tree).order()
+  claim if replay_within(tree, order, budget) returns theirs
+      and plan_within(tree, budget) returns ours {
+    ours.written <= theirs.written
+  }
+
+  if replay_within(tree, order, budget) returns theirs {
+    replay_writes_least(tree, order, budget, theirs)
+  }
+}
+
+// The disk isn't used if any order at all could do without it.
+pub proof fn nothing_is_written_if_it_fits(tree: Tree, budget: Int) {
+  claim if plan_within(tree, budget) returns ours
+      and best_plan(tree) returns overall
+      and overall.peak <= budget {
+    ours.written == 0
+  }
+
+  if plan_within(tree, budget) returns ours
+      and best_plan(tree) returns overall
+      and overall.peak <= budget {
+    fitting_plan_needs_no_disk(tree, overall, overall.order(), budget, ours.written)
+    written_is_not_negative(tree, ours.order(), budget, ours)
+  }
+}
+
+pub proof fn nothing_is_interleaved_if_branches_fit(tree: Tree, budget: Int) {
+  claim if plan_within(tree, budget) returns ours
+      and best_branch_plan(tree) returns by_branch
+      and by_branch.peak <= budget {
+    is_branch_at_a_time(tree.nodes, ours.order())
+  }
+
+  if plan_within(tree, budget) returns ours
+      and best_branch_plan(tree) returns by_branch
+      and by_branch.peak <= budget {
+    fitting_plan_needs_no_disk(tree, by_branch, by_branch.order(), budget, ours.written + 1)
+    written_is_not_negative(tree, ours.order(), budget, ours)
   }
 }
