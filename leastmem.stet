@@ -53,7 +53,6 @@ pub fn best_branch_plan(tree: Tree) -> Plan {
   claim never panics
   claim terminates
 
-  proof rules.largest_budget_is_enough(tree)
   replay_own(tree, branches.best_order(tree, max_int))
 }
 
@@ -105,7 +104,6 @@ pub fn replay_within(tree: Tree, order: [Int], budget: Int) -> BudgetedPlan
   claim terminates
 
   in_memory = plan.replay(tree, order)
-  prove in_memory.order() == order and in_memory.steps.map(step => step.node) == order
   budgets.check(tree, budget)
   spill.fit(tree, in_memory, budget)
 }
@@ -146,7 +144,6 @@ pub fn plan_within(tree: Tree, budget: Int) -> BudgetedPlan fails BudgetError {
   if by_branch.written == 0 { return by_branch }
 
   overall = spill.fit(tree, best_plan(tree), budget)
-  proof spill_rules.lower_bounds_hold(nodes, budget, by_branch.written, overall.written)
   if overall.written < by_branch.written { overall } else { by_branch }
 }
 

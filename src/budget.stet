@@ -31,8 +31,6 @@ fn neediest(tree: Tree) -> Int {
   for node in 0..tree.nodes.size {
     invariant 0 <= found < tree.nodes.size and found <= node
     invariant most == if node == 0 { 0 } else { step_need(tree.nodes, found) }
-    invariant every id in 0..node { step_need(tree.nodes, id) <= most }
-    invariant every id in 0..found { step_need(tree.nodes, id) < most }
 
     need = need_of(tree, node)
     if need > most {

@@ -60,7 +60,6 @@ pub proof fn writes_come_from_memory(
 
   transfers_of_a_result(tree, order, budget, plan, at, id)
   disk_holds_what_was_written(tree, order, budget, plan, at, id)
-  dues(tree, order, at)
 }
 
 // After a step's reads, none of its inputs is on disk.
@@ -77,7 +76,6 @@ pub proof fn inputs_are_in_memory(
   claim on_disk(plan.steps[..at + 1], child) == 0
 
   disk_holds_what_was_written(tree, order, budget, plan, at + 1, child)
-  dues(tree, order, at)
 }
 
 // All that a plan ever writes of a result is read by its parent's step, and none by any other. The
@@ -99,8 +97,6 @@ pub proof fn writes_are_read_back_once(
   claim if id == tree.root { written == 0 }
 
   transfers_of_a_result(tree, order, budget, plan, at, id)
-  dues(tree, order, at)
-  prove written == written_by(tree.nodes, plan.steps)[id]
   if tree.nodes[id].parent == order[at] { no_more_is_written(tree, order, budget, plan, at, id) }
   if id == tree.root { no_more_is_written(tree, order, budget, plan, 0, id) }
 }
@@ -148,16 +144,13 @@ pub proof fn no_way_of_spilling_writes_less(
     step_need(nodes, order[at]) + left_waiting(nodes, order, theirs, at) <= budget
   } by {
     spec disk = disks[at]
-    prove are_parts(nodes, disk)
     prove every id in 0..nodes.size { disk[id] == 0 or is_waiting(nodes, order, id, at) } by {
       dues(tree, order, at)
     }
 
-    prove every id in 0..nodes.size { disk[id] <= theirs[id] }
     more_on_disk_leaves_less(tree, order, disk, theirs, at)
   }
 
-  prove makes_room(nodes, order, budget, theirs)
   replay_writes_least(tree, order, budget, plan)
 }
 

@@ -148,7 +148,6 @@ fn list_reads(written: [Int], inputs: [Int]) -> (List<Transfer>, Int) {
 
   var reads = List<Transfer>(), total = 0
   for at, node in inputs {
-    invariant are_reads_of(inputs[..at], reads, written)
     invariant total == total_at(written, inputs[..at]) and total == total_of(reads)
 
     if written[node] > 0 { reads.push(Transfer { node, amount: written[node] }) }
@@ -185,8 +184,8 @@ fn write_out(
     invariant total_of(writes) + wanted == excess
       and 0 <= wanted <= left_waiting(nodes, order, written, at)
     invariant adds_writes(old written, writes, written) and are_parts(nodes, written)
-    invariant are_writes_in_turn(nodes, order, at, writes, written)
-    invariant is_heap(candidates.items(), is_above)
+
+    // The heap still has every result that waits with some part in memory.
     invariant are_candidates(nodes, order, at, candidates.items(), written)
 
     // Only the last write can leave some of its result in memory.

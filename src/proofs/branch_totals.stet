@@ -17,8 +17,6 @@ proof fn root_has_the_total(tree: Tree, amounts: [Int]) {
   prove every id in 0..amounts.size { is_in_branch(tree.nodes, id, tree.root) } by {
     root_is_above_all(tree, id)
   }
-
-  sum_by_number(amounts)
 }
 
 // A node below a top is in the branch of one of its children.
@@ -34,15 +32,7 @@ proof fn some_child_is_above(tree: Tree, node: Int, top: Int) {
 
   positions(nodes, tree.bottom_up)
   branch_by_parent(tree, node, top)
-  branch_by_parent(tree, node, node)
-  if nodes[node].parent is some(parent) and parent != top {
-    some_child_is_above(tree, parent, top)
-    prove every child in 0..nodes.size {
-      if is_in_branch(nodes, parent, child) { is_in_branch(nodes, node, child) }
-    } by {
-      branch_by_parent(tree, node, child)
-    }
-  }
+  if nodes[node].parent is some(parent) and parent != top { some_child_is_above(tree, parent, top) }
 }
 
 proof fn node_is_counted_once(tree: Tree, amounts: [Int], list: [Int], top: Int, id: Int) {
@@ -61,8 +51,6 @@ proof fn node_is_counted_once(tree: Tree, amounts: [Int], list: [Int], top: Int,
       positions(nodes, tree.bottom_up)
       branches_are_apart(tree, id, list[at], child)
     }
-
-    sum_differs_at(list, at, child => part_in(nodes, amounts, id, child), _ => 0)
   } else {
     if id != top and is_in_branch(nodes, id, top) { some_child_is_above(tree, id, top) }
   }

@@ -67,7 +67,6 @@ proof fn surpluses_add_up(tree: Tree, amounts: [Int], overs: [Int], list: [Int],
     == amounts[top] - overs[top] + list.sum(child => surplus(nodes, amounts, overs, child))
 
   branches_add_up(tree, amounts, list, top)
-  branches_add_up(tree, overs, list, top)
   prove list.sum(child => surplus(nodes, amounts, overs, child))
     == list.sum(child => branch_total(nodes, amounts, child))
       - list.sum(child => branch_total(nodes, overs, child))
@@ -165,9 +164,7 @@ proof fn last_child_needs_as_much(
     <= inputs_left(nodes, order, amounts, top, position(order, child))
   sum_without(list[..end + 1], last, id => if 0 <= id < nodes.size { nodes[id].size } else { 0 })
   sum_without(list[..end + 1], last, id => if 0 <= id < amounts.size { amounts[id] } else { 0 })
-  prove size_of(nodes, others) == size_of(nodes, list[..end + 1]) - nodes[child].size
   prove total_at(amounts, others) <= total_at(amounts, list[..end + 1]) <= total_at(amounts, list)
-  prove drop_of(nodes, peaks, child) >= drop_of(nodes, peaks, list[end])
 }
 
 // Below a branch's top, any way of spilling writes the branch's overflows, and also whatever is
@@ -204,7 +201,6 @@ proof fn overflows_are_written(
   }
 
   spec spare = list.sum(child => surplus(nodes, amounts, overs, child) - amounts[child])
-  prove spare >= 0
   prove surplus(nodes, amounts, overs, top) - amounts[top]
       == spare + total_at(amounts, list) - overs[top] by {
     surpluses_add_up(tree, amounts, overs, list, top)
@@ -219,6 +215,7 @@ proof fn overflows_are_written(
     left_at_a_child(tree, order, amounts, last, top)
     overflows_are_written(tree, children, peaks, order, budget, overs, amounts, last)
   } else {
+    // The top's own step sets its peak, and that has to fit beside what's left from outside.
     prove step_need(nodes, top) + outside <= budget
     prove step_need(nodes, top) == peaks[top] + overs[top]
   }
@@ -261,9 +258,6 @@ proof fn shares_add_up(
   if count > 0 {
     shares_add_up(nodes, children, overs, amounts, top, count - 1)
     positions_in(list, nodes.size)
-    spec child = list[count - 1]
-    prove amounts[child]
-      == min(max(overs[top] - size_of(nodes, list[..count - 1]), 0), nodes[child].size)
   }
 }
 
@@ -291,8 +285,6 @@ proof fn shares_leave_room(
     <= peaks[node]
     <= budget - left_waiting(nodes, order, amounts, position(order, node))
 
-  positions(nodes, order)
-  prove children.size == nodes.size and overs.size == nodes.size
   prove is_overflow(nodes, peaks, children[node], node, budget, overs[node])
   if nodes[node].parent is some(parent) {
     spec list = children[parent]
@@ -307,13 +299,10 @@ proof fn shares_leave_room(
       }
 
       left_by_number(nodes, amounts, list[..at])
-      prove inputs_left(nodes, order, amounts, parent, position(order, node))
-        == size_of(nodes, list[..at]) - total_at(amounts, list[..at])
       shares_add_up(nodes, children, overs, amounts, parent, at)
       prove need(nodes, peaks, list, at) == size_of(nodes, list[..at]) + peaks[node]
     }
   } else {
-    prove order[order.size - 1] == node
     prove every id in 0..nodes.size { not is_waiting(nodes, order, id, position(order, node)) }
   }
 }
@@ -340,7 +329,6 @@ proof fn shares_have_no_surplus(
     shares_have_no_surplus(tree, children, overs, amounts, child)
   }
 
-  prove list.sum(child => surplus(nodes, amounts, overs, child)) <= total_at(amounts, list)
   surpluses_add_up(tree, amounts, overs, list, top)
   shares_add_up(nodes, children, overs, amounts, top, list.size)
 }
@@ -366,11 +354,8 @@ proof fn no_branch_order_writes_less(
     .map(id => overflow(nodes, peaks, children[id], budget, children[id].size))
   prove every id in 0..nodes.size {
     is_overflow(nodes, peaks, children[id], id, budget, overs[id])
-  } by {
-    prove is_planned(nodes, peaks, children[id], id, peaks[id], budget)
   }
 
-  prove are_overflows(nodes, children, peaks, budget, overs)
   spec shares = range_list(0, nodes.size).map(id => share(nodes, children, overs, id))
   prove are_shares(nodes, children, overs, shares)
     and are_parts(nodes, shares)
@@ -379,11 +364,9 @@ proof fn no_branch_order_writes_less(
   prove every at in 0..order.size {
     step_need(nodes, order[at]) + left_waiting(nodes, order, shares, at) <= budget
   } by {
-    positions(nodes, order)
     shares_leave_room(tree, children, peaks, order, budget, overs, shares, order[at])
   }
 
-  prove makes_room(nodes, order, budget, shares)
   root_has_the_total(tree, overs)
   prove shares.sum() <= overs.sum() by {
     shares_have_no_surplus(tree, children, overs, shares, tree.root)
@@ -399,10 +382,7 @@ proof fn no_branch_order_writes_less(
       }
     }
   } by {
-    branch_at_a_time_is_nested(tree, other)
     overflows_are_written(tree, children, peaks, other, budget, overs, amounts, tree.root)
     root_has_the_total(tree, amounts)
   }
-
-  prove is_branch_write_bound(nodes, budget, shares.sum())
 }

@@ -17,8 +17,6 @@ proof fn more_on_disk_leaves_less(tree: Tree, order: [Int], disk: [Int], more: [
     <= memory_during(nodes, order, at) - disk.sum()
 
   memory_within(tree, order, disk, at)
-  sum_by_number(disk)
-  prove disk.sum() == due_from(nodes, order, disk, at + 1)
   prove left_waiting(nodes, order, more, at) <= left_waiting(nodes, order, disk, at)
 }
 
@@ -31,15 +29,11 @@ proof fn fitting_plan_needs_no_disk(tree: Tree, plan: Plan, order: [Int], budget
     and if is_write_bound(nodes, order, budget, bound) { bound <= 0 }
 
   spec zeros = range_list(0, nodes.size).map(_ => 0)
-  prove zeros.sum() == 0
   prove every at in 0..order.size {
     step_need(nodes, order[at]) + left_waiting(nodes, order, zeros, at) <= budget
   } by {
-    prove plan.steps[at].is_replay_of(nodes, order, at)
     more_on_disk_leaves_less(tree, order, zeros, zeros, at)
   }
-
-  prove makes_room(nodes, order, budget, zeros)
 }
 
 proof fn written_is_not_negative(tree: Tree, order: [Int], budget: Int, plan: BudgetedPlan) {

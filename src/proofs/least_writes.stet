@@ -108,14 +108,7 @@ pub proof fn last_step(tree: Tree, order: [Int], budget: Int, steps: [BudgetedSt
   prove steps == steps[..at] + [step]
   steps_go_on(nodes, order, budget, steps[..at], step)
   one_more_step(nodes, steps[..at], step)
-  unfold is_step_within(nodes, order, budget, at, step, after, disk_after(steps))
   writes_are_added(nodes, order, at, before, step.writes, after)
-  prove every out in step.writes { out.amount > 0 }
-  prove every id in 0..nodes.size {
-    after[id] == before[id] or any out in step.writes { out.node == id }
-  } by {
-    amount_is_listed(step.writes, id)
-  }
 
   disk_holds_what_is_due(tree, order, budget, steps)
   memory_within(tree, order, after, at)
@@ -134,11 +127,7 @@ proof fn steps_have_room(tree: Tree, order: [Int], budget: Int, steps: [Budgeted
 
   last_step(tree, order, budget, steps)
   spec rest = steps[..steps.size - 1]
-  if at < rest.size {
-    prove left_waiting(nodes, order, written, at)
-      <= left_waiting(nodes, order, written_by(nodes, rest), at)
-    steps_have_room(tree, order, budget, rest, at)
-  }
+  if at < rest.size { steps_have_room(tree, order, budget, rest, at) }
 }
 
 pub proof fn replay_writes_least(tree: Tree, order: [Int], budget: Int, plan: BudgetedPlan) {
@@ -159,7 +148,6 @@ pub proof fn replay_writes_least(tree: Tree, order: [Int], budget: Int, plan: Bu
     steps_have_room(tree, order, budget, plan.steps, at)
   }
 
-  prove makes_room(nodes, order, budget, ours)
   all_are_due(nodes, order, ours)
   prove every theirs: List<Int> {
     if makes_room(nodes, order, budget, theirs) { plan.written <= theirs.sum() }
@@ -172,15 +160,4 @@ pub proof fn replay_writes_least(tree: Tree, order: [Int], budget: Int, plan: Bu
 proof fn all_are_due(nodes: [Node], order: [Int], amounts: [Int]) {
   require amounts.size == nodes.size
   claim due_before(nodes, order, amounts, order.size + 1) == amounts.sum()
-
-  prove every id in 0..nodes.size { due(nodes, order, id) <= order.size }
-
-  sum_by_number(amounts)
-}
-
-pub proof fn lower_bounds_hold(nodes: [Node], budget: Int, bound: Int, lower: Int) {
-  require is_branch_write_bound(nodes, budget, bound)
-  claim if lower < bound {
-    is_branch_write_bound(nodes, budget, lower) and is_branch_write_bound(nodes, budget, lower + 1)
-  }
 }

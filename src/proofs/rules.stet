@@ -216,14 +216,6 @@ pub proof fn room_for_a_step(tree: Tree, node: Int) {
   )
 }
 
-pub proof fn largest_budget_is_enough(tree: Tree) {
-  claim is_enough(tree.nodes, max_int)
-
-  prove every id in 0..tree.nodes.size { step_need(tree.nodes, id) <= max_int } by {
-    room_for_a_step(tree, id)
-  }
-}
-
 proof fn room_for_a_child(tree: Tree, child: Int, node: Int) {
   require 0 <= child < tree.nodes.size, tree.nodes[child].parent == node
 

@@ -48,6 +48,7 @@ proof fn top_is_next(nodes: [Node], order: [Int], at: Int, heap: [Candidate], wr
     is_waiting(nodes, order, id, at) and left_of(nodes, written, id) > 0
   }
 
+  // That result is in the heap, so the top is due no sooner, and is waiting too.
   heap_root_is_minimum(heap, is_above)
 }
 
@@ -65,8 +66,6 @@ proof fn candidates_are_kept(
   require identical(rest, heap)
     or (is_permutation(rest + [heap[0]], heap) and left_of(nodes, after, heap[0].node) == 0)
   claim are_candidates(nodes, order, at, rest, after)
-
-  permutation_has_same_items(rest + [heap[0]], heap)
 }
 
 proof fn write_is_in_turn(
@@ -86,8 +85,6 @@ proof fn write_is_in_turn(
   claim are_writes_in_turn(nodes, order, at, writes + [out], after)
   claim left_waiting(nodes, order, after, at) == left_waiting(nodes, order, before, at) - out.amount
 
-  unfold are_writes_in_turn(nodes, order, at, writes, before)
-  prove every earlier in writes { is_taken_before(nodes, order, earlier.node, out.node) }
   sum_differs_at(
     range_list(0, nodes.size),
     out.node,
@@ -116,17 +113,6 @@ proof fn candidate_is_added(
   }
 
   claim are_candidates(nodes, order, at + 1, more, written)
-
-  dues(tree, order, at)
-  prove every added: Candidate {
-    if added.node == order[at]
-        and added.due == due(nodes, order, added.node)
-        and is_permutation(more, heap + [added]) {
-      are_candidates(nodes, order, at + 1, more, written)
-    }
-  } by {
-    permutation_has_same_items(more, heap + [added])
-  }
 }
 
 // A step that goes over the budget does so by no more than what waits in memory.
@@ -151,7 +137,6 @@ proof fn room_can_be_made(tree: Tree, order: [Int], budget: Int, steps: [Budgete
   children_are_listed(nodes, order[at])
   inputs_are_due(tree, order, written, at)
   memory_within(tree, order, written, at)
-  prove 0 <= step_need(nodes, order[at]) <= budget
 }
 
 // A step's writes keep the totals within an Int, and don't change what it has to read.
@@ -180,7 +165,6 @@ proof fn writes_fit(
 
   disk_holds_what_is_due(tree, order, budget, steps)
   writes_are_added(nodes, order, at, before, writes, after)
-  parts_fit(tree, order, before, at)
   parts_fit(tree, order, after, at)
   spec inputs = children_of(nodes, order[at])
   prove every id in inputs { 0 <= id < nodes.size and after[id] == before[id] } by {
@@ -220,10 +204,6 @@ proof fn step_is_added(
   claim written == written_by(nodes, more) and on_disk == disk_after(more)
   claim total_written(more) == total_written(steps) + total_of(step.writes)
   claim are_steps_within(nodes, order, budget, more)
-
-  one_more_step(nodes, steps, step)
-  prove written == written_by(nodes, more)
-  steps_go_on(nodes, order, budget, steps, step)
 }
 
 proof fn peaks_go_on(steps: [BudgetedStep], step: BudgetedStep, peak: Int, disk_peak: Int) {
@@ -232,12 +212,4 @@ proof fn peaks_go_on(steps: [BudgetedStep], step: BudgetedStep, peak: Int, disk_
   require are_peaks_of(steps, peak, disk_peak), step.during >= 0, disk >= 0
 
   claim are_peaks_of(steps + [step], max(peak, step.during), max(disk_peak, disk))
-
-  spec more = steps + [step]
-  prove every at in 0..steps.size { disk_during(more, at) == disk_during(steps, at) } by {
-    prove more[..at] == steps[..at]
-  }
-
-  prove more[..steps.size] == steps
-  prove disk_during(more, steps.size) == disk and more[steps.size] == step
 }

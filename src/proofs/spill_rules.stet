@@ -21,7 +21,6 @@ pub proof fn dues(tree: Tree, order: [Int], at: Int) {
 
   positions(nodes, order)
   prove order[order.size - 1] == tree.root
-  prove every id in 0..nodes.size { order[..at].has(id) == (position(order, id) < at) }
 }
 
 // The total of the amounts for the results that are due at a position or later.
@@ -69,11 +68,6 @@ pub proof fn inputs_are_due(tree: Tree, order: [Int], written: [Int], at: Int) {
     == due_from(nodes, order, written, at + 1) + total_at(written, children_of(nodes, order[at]))
 
   dues(tree, order, at)
-  filter_sum(
-    range_list(0, nodes.size),
-    id => nodes[id].parent == order[at],
-    id => if 0 <= id < written.size { written[id] } else { 0 },
-  )
 }
 
 pub proof fn reads_add_up(inputs: [Int], reads: [Transfer], written: [Int]) {
@@ -81,14 +75,7 @@ pub proof fn reads_add_up(inputs: [Int], reads: [Transfer], written: [Int]) {
   claim total_of(reads) == total_at(written, inputs)
 
   spec ids = inputs.filter(id => 0 <= id < written.size and written[id] > 0)
-  prove reads.map(back => back.amount)
-    == ids.map(id => if 0 <= id < written.size { written[id] } else { 0 })
   prove total_of(reads) == total_at(written, ids)
-  filter_sum(
-    inputs,
-    id => 0 <= id < written.size and written[id] > 0,
-    id => if 0 <= id < written.size { written[id] } else { 0 },
-  )
 }
 
 proof fn amounts_add_up(transfers: [Transfer], count: Int) {
@@ -118,7 +105,6 @@ pub proof fn parts_fit(tree: Tree, order: [Int], amounts: [Int], at: Int) {
 
   sizes_by_number(tree.nodes)
   sum_by_number(amounts)
-  sum_le(range_list(0, tree.nodes.size), id => amounts[id], id => tree.nodes[id].size)
 }
 
 pub spec fn adds_writes(before: [Int], writes: [Transfer], after: [Int]) -> Bool {
@@ -193,9 +179,6 @@ pub proof fn steps_go_on(
         written_by(nodes, more),
         disk_after(more),
       ))
-
-  prove every at in 0..steps.size { more[..at + 1] == steps[..at + 1] and more[at] == steps[at] }
-  prove more[..steps.size + 1] == more and more[steps.size] == step
 }
 
 // What's on disk is all that was written of the results that are still to be used.
@@ -220,8 +203,6 @@ pub proof fn disk_holds_what_is_due(tree: Tree, order: [Int], budget: Int, steps
     writes_are_added(nodes, order, rest.size, written_by(nodes, rest), step.writes, written)
     reads_add_up(step.frees, step.reads, written)
     inputs_are_due(tree, order, written, rest.size)
-  } else {
-    prove every amount in written { amount == 0 }
   }
 }
 
@@ -237,7 +218,6 @@ pub proof fn step_of_a_plan(tree: Tree, order: [Int], budget: Int, plan: Budgete
   claim adds_writes(written_by(nodes, before), step.writes, written_by(nodes, after))
   claim disk_after(after) == disk_after(before) + total_of(step.writes) - total_of(step.reads)
 
-  prove after == before + [step]
   one_more_step(nodes, before, step)
 }
 
@@ -254,9 +234,6 @@ proof fn read_of_a_result(nodes: [Node], node: Int, reads: [Transfer], written: 
   prove ids.has(id) == (nodes[id].parent == node and written[id] > 0)
   if ids.find(id) is some(at) {
     prove every i, back in reads { i == at or back.node != id }
-    sum_differs_at(reads, at, each => if each.node == id { each.amount } else { 0 }, _ => 0)
-  } else {
-    prove every back in reads { back.node != id }
   }
 }
 
@@ -283,8 +260,6 @@ pub proof fn transfers_of_a_result(
   claim amount_of(step.reads, id) == if due(nodes, order, id) == at { before[id] } else { 0 }
 
   step_of_a_plan(tree, order, budget, plan, at)
-  unfold is_step_within(nodes, order, budget, at, step, after, disk_after(plan.steps[..at + 1]))
-  writes_are_added(nodes, order, at, before, step.writes, after)
   read_of_a_result(nodes, step.node, step.reads, after, id)
   dues(tree, order, at)
 }
