@@ -1,5 +1,5 @@
 # leastmem
-Orders the steps of a tree-shaped computation so that it needs as little memory as it can. You give each node's result size and scratch space. You get back the steps to run, when to free each result, and the memory in use at every step.
+Orders the steps of a tree-shaped computation so that it needs as little memory as it can. You give each node's result size and scratch space. You get back the steps to run, when to free each result, and the memory in use at every step. If even the lowest peak doesn't fit your machine, it also plans what to put on disk, and when.
 
 Add it to a project with `stet add PATH/TO/THIS/FOLDER vendor/leastmem`, and then:
 
@@ -36,31 +36,78 @@ demo/main.stet draws both plans for this tree. Build it with `stet build demo/ma
 | `best_plan(tree)` | Returns the plan with the lowest peak of all. It interleaves branches, by Liu's method, only if that beats finishing them one at a time. That's decided once for the whole tree, so it may then also interleave branches that didn't need it. |
 | `best_branch_plan(tree)` | Returns the best plan that finishes each branch before it starts another, as a recursive evaluator does. |
 | `replay(tree, order)` | Returns the plan for an order of your own. It fails with an `OrderError` unless the order runs every node once, after its children. |
+| `least_budget(tree)` | Returns the largest need of any one step: its children's results, its own result and its scratch space. |
+| `plan_within(tree, budget)` | Chooses an order, and returns a plan that keeps it within the budget by spilling to disk. It fails with a `BudgetError` for a budget below the least. |
+| `replay_within(tree, order, budget)` | Does the same for an order of your own. It fails with an `OrderError` as `replay` does, and only then looks at the budget. |
 
 A `Plan` has its `steps` and its `peak`. `plan.order()` lists just the nodes, and `plan.profile()` just the memory during each step. A `Step` has the `node` to run, the nodes whose results it `frees` when it finishes, and the memory in use `during` and `after` it.
 
 To plan several computations together, give them a common root of size 0. All their results are then held to the end.
 
+## Planning within a budget
+```stet
+import vendor/leastmem { Node, Tree, plan_within }
+
+fn main() {
+  // No order of this tree peaks below 13.
+  tree = Tree([
+    Node { size: 1 },
+    Node { size: 1, scratch: 8, parent: 0 },
+    Node { size: 4, parent: 0 },
+    Node { size: 3, scratch: 7, parent: 2 },
+    Node { size: 3, scratch: 7, parent: 2 },
+  ])
+
+  plan = plan_within(tree, 10) catch error {
+    Console.print("node {error.node} needs {error.least}, whatever is on disk")
+    return
+  }
+
+  Console.print("peak {plan.peak}, with {plan.written} written")  // peak 10, with 4 written
+  for step in plan.steps {
+    for out in step.writes { Console.print("write {out.amount} of {out.node}") }
+    for back in step.reads { Console.print("read {back.amount} of {back.node}") }
+    Console.print("run {step.node} using {step.during}, then free {step.frees}")
+  }
+}
+```
+
+A `BudgetedPlan` has all that a `Plan` has, and also the total `written` and its `disk_peak`: the most on disk at once, counted after a step's writes and before its reads. Its memory figures don't count what's on disk. Each `BudgetedStep` first makes its `writes`, then its `reads`, then runs, then frees. A write or a read is a `Transfer`, with a `node` and an `amount` that's never zero.
+- **Writes.** A step writes only if it would otherwise exceed the budget, and just enough to meet it. So you have to be able to write any whole number of a result's units, and more of it later. It takes first from the waiting result whose parent runs last, then from the lowest number, and moves on only when none of that result is left in memory. It never writes its own children's results.
+- **Reads.** A step reads back all that's on disk of its children's results, by number, which releases that disk space.
+- **Refusals.** A `BudgetError` has the `least` budget and the `node` that needs it, the lowest number if several do. Every budget from the least up gets a plan.
+
+`plan_within` chooses between two orders: the branch-at-a-time order that writes least, and the order of `best_plan`. It takes the one that writes less, or the first if they tie. So nothing is written if `best_plan` fits, and nothing is interleaved if `best_branch_plan` fits.
+
+**Some other interleaved order may write less still.** tests/plan_within.tests has a tree of five nodes for which the chosen plan writes 4, and another order 3. If you know such an order, give it to `replay_within`.
+
 ## How memory is counted
 Sizes are whole numbers in any unit, and can't be negative (`Amount.of(n)` tests one from outside). While a node runs, memory holds its result, its scratch space, and every earlier result whose parent hasn't finished, including its own children's. When it finishes, its scratch space and its children's results are freed. The root's result is never freed.
 
-Planning takes O(n log² n) time at worst, and doesn't recurse, so a tree can be any depth. A million nodes take about 0.5 to 2.5 seconds and 300 MB, depending on the shape (test/large.stet).
+Planning takes O(n log² n) time at worst, and doesn't recurse, so a tree can be any depth. A million nodes take about 0.5 to 2.5 seconds and 300 MB, depending on the shape (test/large.stet). Within a budget they take about as long, and up to about 500 MB, even if nearly every step writes.
 
 ## How far you can trust it
-**Proved,** for trees of every size and shape. The claims are in leastmem.stet, proved.stet, src/tree.stet and src/plan.stet, in terms that src/rules.stet defines. src/proofs/ has the reasons.
+**Proved,** for trees of every size and shape. The claims are in leastmem.stet, proved.stet, src/budget_laws.stet, src/tree.stet, src/plan.stet, src/budget.stet and src/spill.stet, in terms that src/rules.stet and src/spill_rules.stet define. src/proofs/ has the reasons.
 - `Tree` accepts just the lists that form one tree and whose total fits. What an error says is true, so the node that it names for a cycle is on one.
 - Every tree that it accepts gets both plans. No call overflows, panics, runs out of stack or loops forever.
 - Both plans run every node once, after its children. `replay` accepts just the orders that do.
 - A refused order is reported by its first fault. If several children haven't run, or several nodes never do, it names the lowest number.
-- In every plan that's returned, each step's memory is exactly what's described above, and the peak is the highest of those. `plan.order()` and `plan.profile()` match the steps.
+- In every `Plan` that's returned, each step's memory is exactly what's described above, and the peak is the highest of those. `plan.order()` and `plan.profile()` match the steps.
 - Each result but the root's is freed exactly once, by its parent's step, so no step needs a result that's gone. A step lists what it frees in the order of their numbers.
 - `best_branch_plan` finishes each branch before it starts another, and no order that does so peaks lower. Of two branches with one parent, the one that gives back more from its peak to its end runs first, and ties go by number.
 - No order at all peaks lower than `best_plan`. It either peaks lower than every branch-at-a-time order, or is the very plan that `best_branch_plan` returns.
+- `least_budget` is the largest need of any step. The two budgeted calls refuse just the budgets below it, and name it and the lowest node that needs it. `replay_within` first refuses an invalid order, by its first fault.
+- A budgeted plan runs a valid order and never exceeds its budget. Its writes and reads are just those described above, and every figure in it is exactly what following them gives.
+- A step only writes what's in memory, and finds its inputs wholly in memory. Whatever is written is read back exactly once.
+- No way of spilling writes less for the same order and budget, even one that writes early, reads early or writes something twice.
+- No branch-at-a-time order writes less than `plan_within`, and nor does the order of `best_plan`. Either it runs that order, and every branch-at-a-time order writes more, or it finishes one branch at a time. Siblings then run as in `best_branch_plan`, except that a branch's own peak counts as no more than the budget.
+- `plan_within` writes nothing if `best_plan` fits, and interleaves nothing if `best_branch_plan` fits.
 
 **Where the proofs stop:**
 - They suppose that the planner itself has enough memory and time, and that Stet's own library, such as its sort and its heap, does what it claims. Not all of that library is proved.
 - They're about memory as it's counted above, and about the sizes that you give.
 - When interleaving pays and several orders share the lowest peak, they don't say which one you get, or that it interleaves as little as it could.
+- Writing least is about the total amount, and not the number of writes or the disk peak.
 - When a list of nodes has several faults, they don't say which one `Tree` names.
 
 **Checked at run time:**
@@ -68,10 +115,10 @@ Planning takes O(n log² n) time at worst, and doesn't recurse, so a tree can be
 - That each planner's order is valid, and that the overall peak meets a lower bound (src/bound.stet). These two checks are proved never to fail, so they only guard against a fault in what the proofs suppose.
 
 **Only tested:**
-- Speed. test/large.stet plans six shapes of a million nodes, which quadratic work wouldn't get through. The bound of O(n log² n) isn't proved, and the seconds and megabytes above were measured by hand.
+- Speed. test/large.stet plans six shapes of a million nodes, with and without a budget, and two more in which nearly every step writes. Quadratic work wouldn't get through those. The bound of O(n log² n) isn't proved, and the seconds and megabytes above were measured by hand.
 - That a program which says `must not panic` and `must terminate` can use the package. Stet proves those afresh for each program, and test/importer.sh releases one that makes every call.
 - The wording of the errors, and the demo.
 
-In case a definition is wrong, the tests also compare the package with slow, plain versions of the rules (tests/model.tests): the overall plan on trees of up to 14 nodes, the branch-at-a-time plan on up to 100, its ties on 120, and refused orders on up to 40.
+In case a definition is wrong, the tests also compare the package with slow, plain versions of the rules (tests/model.tests): the overall plan on trees of up to 14 nodes, the branch-at-a-time plan on up to 100, its ties on 120, and refused orders on up to 40. tests/spill_model.tests does the same for budgets: replays on up to 24 nodes, the choice of order on 30, and every way of spilling on 8.
 
 The methods are from Joseph W. H. Liu's "On the storage requirement in the out-of-core multifrontal method for sparse factorization" (1986) and "An application of generalized tree pebbling to sparse matrix factorization" (1987).

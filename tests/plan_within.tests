@@ -28,6 +28,19 @@ test "a branch's peak counts as no more than the budget" {
   expect best_plan(tree).order() == [3, 4, 2, 1, 0] and best_branch_plan(tree) == best_plan(tree)
 }
 
+test "some other interleaved order may write less still" {
+  tree = Tree([
+    Node { size: 2 },
+    Node { size: 4, scratch: 3, parent: 0 },
+    Node { size: 2, scratch: 9, parent: 1 },
+    Node { size: 1, scratch: 7, parent: 0 },
+    Node { size: 3, scratch: 8, parent: 0 },
+  ])
+
+  expect plan_within(tree, 11).written == 4
+  expect replay_within(tree, [4, 2, 3, 1, 0], 11).written == 3
+}
+
 test "a budget below the least is refused" {
   expect plan_within(Tree(samples.tree_b()), each(9, 0, -1, Int.min_value())) fails BudgetError {
     least: 10,
