@@ -16,6 +16,9 @@ pub data Step {
   during: Int,
   // The memory in use once its scratch space and those results have been freed.
   after: Int,
+  // The input whose place its result takes. That's among the frees, but the part of it that the
+  // result covers has to be kept.
+  overwrites: Int? = none,
 }
 
 pub data Plan { steps: List<Step>, peak: Int }
@@ -127,7 +130,8 @@ pub fn replay(tree: Tree, order: [Int]) -> Plan fails OrderError {
     during = held + tree.nodes[node].size + tree.nodes[node].scratch
     held += tree.nodes[node].size - tree.input_size(node)
     peak = max(peak, during)
-    steps.push(Step { node, frees: tree.children[node], during, after: held })
+    overwrites = tree.overwritten_by(node)
+    steps.push(Step { node, frees: tree.children[node], during, after: held, overwrites })
   }
 
   Plan { steps, peak }

@@ -36,6 +36,8 @@ pub data BudgetedStep {
   writes: List<Transfer>,
   // What to read back, which is all that's on disk of its children's results.
   reads: List<Transfer>,
+  // The input whose place its result takes, as in a Step.
+  overwrites: Int? = none,
 }
 
 pub data BudgetedPlan {
@@ -102,7 +104,16 @@ pub fn fit(tree: Tree, plan: Plan, budget: Int) -> BudgetedPlan {
 
     during = step.during - on_disk
     after = step.after - on_disk
-    fitted = BudgetedStep { node: step.node, frees: step.frees, during, after, writes, reads }
+    fitted = BudgetedStep {
+      node: step.node,
+      frees: step.frees,
+      during,
+      after,
+      writes,
+      reads,
+      overwrites: step.overwrites,
+    }
+
     prove is_step_within(nodes, order, budget, at, fitted, written, on_disk)
     proof step_is_added(nodes, order, budget, steps, fitted, written, on_disk)
     proof peaks_go_on(steps, fitted, peak, old_disk_peak)

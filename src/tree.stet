@@ -19,6 +19,8 @@ pub data Node {
   scratch: Amount = 0,
   // The node that uses the result. Only the root has none.
   parent: Int? = none,
+  // Whether the result takes the place of the largest input, or the lowest-numbered of those.
+  in_place: Bool = false,
 }
 
 pub type TreeError =
@@ -107,6 +109,14 @@ internal fn Tree.input_size(self, node: Int) -> Int {
   }
 
   total
+}
+
+// The child whose result a node's own takes the place of.
+internal fn Tree.overwritten_by(self, node: Int) -> Int? {
+  proved require 0 <= node < @nodes.size
+
+  if not @nodes[node].in_place { return none }
+  @children[node].max_by(child => @nodes[child].size)
 }
 
 fn list_children(nodes: [Node]) -> List<List<Int>> fails TreeError {

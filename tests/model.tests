@@ -6,6 +6,12 @@ pub fn children_of(nodes: [Node], node: Int) -> List<Int> {
   List.filled_by(nodes.size, id => id).filter(id => nodes[id].parent == node)
 }
 
+// A marked node overwrites its largest input, or the lowest-numbered one if several are as large.
+pub fn overwritten_by(nodes: [Node], node: Int) -> Int? {
+  if not nodes[node].in_place { return none }
+  children_of(nodes, node).sorted_by(id => (-nodes[id].size, id)).first()
+}
+
 // Whether an order runs every node once, after its children.
 pub fn is_valid(nodes: [Node], order: [Int]) -> Bool {
   if order.sorted() != List.filled_by(nodes.size, id => id) { return false }
@@ -45,6 +51,7 @@ pub fn expect_runs_as_reported(nodes: [Node], plan: Plan) {
     peak = max(peak, step.during)
 
     expect step.frees == children_of(nodes, step.node)
+    expect step.overwrites == overwritten_by(nodes, step.node)
     for freed in step.frees { expect held.swap_remove(freed) is not none }
     expect step.after == held.values().sum()
   }

@@ -53,6 +53,18 @@ pub fn tree_c() -> List<Node> {
   ]
 }
 
+// The sum (a + b) + (c + d), in which each addition works in place.
+pub fn tree_d() -> List<Node> {
+  parents: List<Int?> = [none, 0, 0, 1, 1, 2, 2]
+  marked(parents.map(parent => Node { size: 100, parent }), [0, 1, 2])
+}
+
+pub fn marked(nodes: [Node], ids: [Int]) -> List<Node> {
+  var changed = copy nodes
+  for id in ids { changed[id].in_place = true }
+  changed
+}
+
 // The seed also picks how deep the tree is and how widely its sizes range, so that some trees are
 // full of ties and zeros. The nodes are numbered in no particular order.
 pub fn random_nodes(seed: u64, count: Int) -> List<Node> {
