@@ -78,7 +78,7 @@ pub fn best_plan(tree: Tree) -> Plan {
 }
 
 // Returns the smallest budget that gets a plan. It's the largest need of any one step: its
-// children's results, its own result and its scratch space.
+// children's results, any new room for its own result, and its scratch space.
 pub fn least_budget(tree: Tree) -> Int {
   claim is_least_budget(tree.nodes, result)
   claim never panics

@@ -92,7 +92,7 @@ fn plan_branch(tree: Tree, peaks: [Int], edit children: List<Int>, node: Int, bu
   }
 
   // A branch that needs more than the budget spills the rest, whenever it runs.
-  min(max(peak, held + tree.nodes[node].size + tree.nodes[node].scratch), budget)
+  min(max(peak, held + tree.new_room(node) + tree.nodes[node].scratch), budget)
 }
 
 // Lists each node right after its branches. It works backward from the root, without recursion.

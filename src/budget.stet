@@ -60,5 +60,5 @@ fn need_of(tree: Tree, node: Int) -> Int {
   claim never panics
 
   proof room_for_a_step(tree, node)
-  tree.input_size(node) + tree.nodes[node].size + tree.nodes[node].scratch
+  tree.input_size(node) + tree.new_room(node) + tree.nodes[node].scratch
 }

@@ -219,11 +219,12 @@ fn single_step(tree: Tree, node: Int) -> Segment {
   proved require 0 <= node < tree.nodes.size
 
   inputs = tree.input_size(node)
+  reused = tree.nodes[node].size - tree.new_room(node)
   Segment {
     first: node,
     last: node,
     growth: tree.nodes[node].size - inputs,
-    drop: tree.nodes[node].scratch + inputs,
+    drop: tree.nodes[node].scratch + inputs - reused,
     steps: proof_only([node]),
   }
 }

@@ -12,7 +12,8 @@ pub data Step {
   node: Int,
   // The nodes whose results can be freed once it has finished.
   frees: List<Int>,
-  // The memory in use while it runs: the results already held, its own, and its scratch space.
+  // The memory in use while it runs: the results already held, any new room for its own, and its
+  // scratch space.
   during: Int,
   // The memory in use once its scratch space and those results have been freed.
   after: Int,
@@ -127,7 +128,7 @@ pub fn replay(tree: Tree, order: [Int]) -> Plan fails OrderError {
 
     proof held_after_a_step(tree.nodes, order, at)
     proof step_fits(tree, order, at)
-    during = held + tree.nodes[node].size + tree.nodes[node].scratch
+    during = held + tree.new_room(node) + tree.nodes[node].scratch
     held += tree.nodes[node].size - tree.input_size(node)
     peak = max(peak, during)
     overwrites = tree.overwritten_by(node)

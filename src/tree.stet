@@ -19,7 +19,8 @@ pub data Node {
   scratch: Amount = 0,
   // The node that uses the result. Only the root has none.
   parent: Int? = none,
-  // Whether the result takes the place of the largest input, or the lowest-numbered of those.
+  // Whether the result takes the place of the largest input, or the lowest-numbered of those. The
+  // step then needs new room only for any part of the result that doesn't fit there.
   in_place: Bool = false,
 }
 
@@ -117,6 +118,14 @@ internal fn Tree.overwritten_by(self, node: Int) -> Int? {
 
   if not @nodes[node].in_place { return none }
   @children[node].max_by(child => @nodes[child].size)
+}
+
+// The room that a node's result needs, beyond any input whose place it takes.
+internal fn Tree.new_room(self, node: Int) -> Int {
+  proved require 0 <= node < @nodes.size
+
+  input = @overwritten_by(node) else return @nodes[node].size
+  max(@nodes[node].size - @nodes[input].size, 0)
 }
 
 fn list_children(nodes: [Node]) -> List<List<Int>> fails TreeError {

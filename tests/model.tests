@@ -12,6 +12,12 @@ pub fn overwritten_by(nodes: [Node], node: Int) -> Int? {
   children_of(nodes, node).sorted_by(id => (-nodes[id].size, id)).first()
 }
 
+// How much of a node's result doesn't fit in the place of an input that it overwrites.
+pub fn new_room(nodes: [Node], node: Int) -> Int {
+  place = overwritten_by(nodes, node).map(id => Int(nodes[id].size)) else 0
+  if nodes[node].size <= place { 0 } else { nodes[node].size - place }
+}
+
 // Whether an order runs every node once, after its children.
 pub fn is_valid(nodes: [Node], order: [Int]) -> Bool {
   if order.sorted() != List.filled_by(nodes.size, id => id) { return false }
@@ -46,6 +52,12 @@ pub fn expect_runs_as_reported(nodes: [Node], plan: Plan) {
   expect is_valid(nodes, plan.steps.map(step => step.node))
   var held = Map<Int, Int>(), peak = 0
   for step in plan.steps {
+    // The result takes over as much of the overwritten input as it covers.
+    if step.overwrites is some(input) {
+      edit left = held.get(input) else panic("the overwritten input isn't held")
+      left -= min(left, nodes[step.node].size)
+    }
+
     held[step.node] = nodes[step.node].size
     expect step.during == held.values().sum() + nodes[step.node].scratch
     peak = max(peak, step.during)
@@ -72,7 +84,7 @@ pub fn permutations(count: Int) -> List<List<Int>> {
 pub fn peak_of(nodes: [Node], order: [Int]) -> Int {
   var peak = 0
   for at, node in order {
-    peak = max(peak, held_after(nodes, order[..at]) + nodes[node].size + nodes[node].scratch)
+    peak = max(peak, held_after(nodes, order[..at]) + new_room(nodes, node) + nodes[node].scratch)
   }
 
   peak
@@ -117,6 +129,7 @@ pub fn branch_orders(nodes: [Node], top: Int) -> List<List<Int>> {
 pub fn least_peak(nodes: [Node]) -> Int {
   ids = List.filled_by(nodes.size, id => Int(id))
   children = ids.map(id => children_of(nodes, id))
+  rooms = ids.map(id => new_room(nodes, id))
   var peaks = Map.of_pairs([(0, 0)])
   for _ in ids {
     var larger = Map<Int, Int>()
@@ -124,7 +137,7 @@ pub fn least_peak(nodes: [Node]) -> Int {
       done = ids.filter(id => ((set >> id) & 1) == 1)
       held = held_after(nodes, done)
       for id in ids.filter(id => not done.has(id) and children[id].all(child => done.has(child))) {
-        peak = max(peak_so_far, held + nodes[id].size + nodes[id].scratch)
+        peak = max(peak_so_far, held + rooms[id] + nodes[id].scratch)
         edit best = larger.get_or_insert(set | (1 << id), peak)
         best = min(best, peak)
       }
@@ -152,7 +165,7 @@ pub fn least_branch_peak(nodes: [Node], top: Int) -> Int {
     peaks.push(choices.min() else panic("the set isn't empty"))
   }
 
-  own = children.sum(child => nodes[child].size) + nodes[top].size + nodes[top].scratch
+  own = children.sum(child => nodes[child].size) + new_room(nodes, top) + nodes[top].scratch
   max(peaks[peaks.size - 1], own)
 }
 
@@ -165,6 +178,6 @@ pub fn given_back(nodes: [Node], plan: Plan, top: Int) -> Int {
 // What each node's step needs, whatever is on disk.
 pub fn step_needs(nodes: [Node]) -> List<Int> {
   List.filled_by(nodes.size, id => {
-    children_of(nodes, id).sum(child => nodes[child].size) + nodes[id].size + nodes[id].scratch
+    children_of(nodes, id).sum(child => nodes[child].size) + new_room(nodes, id) + nodes[id].scratch
   })
 }

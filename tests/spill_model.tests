@@ -2,7 +2,7 @@
 // package's code.
 
 import leastmem { BudgetedPlan, BudgetedStep, Node, Transfer }
-import ./model { children_of }
+import ./model { children_of, new_room }
 
 // Replays a valid order within a budget that's enough, and writes one unit at a time.
 pub fn replay_within(nodes: [Node], order: [Int], budget: Int) -> BudgetedPlan {
@@ -11,9 +11,9 @@ pub fn replay_within(nodes: [Node], order: [Int], budget: Int) -> BudgetedPlan {
   for node in order {
     frees = children_of(nodes, node)
     others = order.reversed().filter(id => id != node).flat_map(id => children_of(nodes, id))
+    extra = new_room(nodes, node) + nodes[node].scratch
     var writes = List<Transfer>()
-    while memory.sum() + frees.sum(id => disk[id]) + nodes[node].size + nodes[node].scratch
-        > budget {
+    while memory.sum() + frees.sum(id => disk[id]) + extra > budget {
       taken = others.first_where(id => memory[id] > 0) else panic("the budget is too small")
       memory[taken] -= 1
       disk[taken] += 1
@@ -26,11 +26,13 @@ pub fn replay_within(nodes: [Node], order: [Int], budget: Int) -> BudgetedPlan {
     reads = frees.filter(id => disk[id] > 0).map(id => Transfer { node: id, amount: disk[id] })
     for id in frees { memory[id] += replace(edit disk[id], 0) }
 
+    during = memory.sum() + extra
     memory[node] = nodes[node].size
-    during = memory.sum() + nodes[node].scratch
     plan.peak = max(plan.peak, during)
     for id in frees { memory[id] = 0 }
-    plan.steps.push(BudgetedStep { node, frees, during, after: memory.sum(), writes, reads })
+    after = memory.sum()
+    overwrites = model.overwritten_by(nodes, node)
+    plan.steps.push(BudgetedStep { node, frees, during, after, writes, reads, overwrites })
   }
 
   plan
@@ -55,12 +57,17 @@ pub fn expect_runs_as_reported(nodes: [Node], plan: BudgetedPlan, budget: Int) {
       memory[back.node] += replace(edit disk[back.node], 0)
     }
 
+    expect step.frees == children_of(nodes, step.node)
+    for id in step.frees { expect memory[id] == nodes[id].size }
+
+    // The result takes over as much of the overwritten input as it covers.
+    expect step.overwrites == model.overwritten_by(nodes, step.node)
+    if step.overwrites is some(id) { memory[id] -= min(memory[id], nodes[step.node].size) }
     memory[step.node] = nodes[step.node].size
     expect step.during == memory.sum() + nodes[step.node].scratch
     peak = max(peak, step.during)
 
-    expect step.frees == children_of(nodes, step.node)
-    for id in step.frees { expect replace(edit memory[id], 0) == nodes[id].size }
+    for id in step.frees { memory[id] = 0 }
     expect step.after == memory.sum()
   }
 
@@ -74,7 +81,7 @@ pub fn least_written(nodes: [Node], order: [Int], budget: Int) -> Int {
   var costs: List<(List<Int>, Int)> = [(List.filled(nodes.size, 0), 0)]
   for at, node in order {
     held = order[at..].flat_map(id => children_of(nodes, id)).filter(id => order[..at].has(id))
-    need = held.sum(id => nodes[id].size) + nodes[node].size + nodes[node].scratch
+    need = held.sum(id => nodes[id].size) + new_room(nodes, node) + nodes[node].scratch
     var disks: List<List<Int>> = [List.filled(nodes.size, 0)]
     for id in held.filter(id => nodes[id].parent != node) {
       disks = disks.flat_map(disk => {
