@@ -26,7 +26,7 @@ test "branches that tie run in the order of their numbers" {
 }
 
 test "no branch-at-a-time order peaks lower" (seed: u64, count: samples.SmallCount) {
-  nodes = samples.random_nodes(seed, count)
+  nodes = samples.random_nodes(seed, count, has_marks: each(false, true))
   tree = Tree(nodes)
   plan = best_branch_plan(tree)
   model.expect_runs_as_reported(nodes, plan)
@@ -37,7 +37,7 @@ test "no branch-at-a-time order peaks lower" (seed: u64, count: samples.SmallCou
 }
 
 test "no branch-at-a-time order of a large tree peaks lower" (seed: u64) {
-  nodes = samples.random_nodes(seed, 100)
+  nodes = samples.random_nodes(seed, 100, has_marks: each(false, true))
   tree = Tree(nodes)
   plan = best_branch_plan(tree)
   expect model.is_branch_at_a_time(nodes, plan.order())
@@ -47,11 +47,13 @@ test "no branch-at-a-time order of a large tree peaks lower" (seed: u64) {
 // A long list is sorted by another method than a short one, so the first few nodes get many
 // children.
 test "among many branches, those that tie run in the order of their numbers" (seed: u64) {
+  has_marks = each(false, true)
   var rng = random.new(seed)
   nodes = List.filled_by(120, id => Node {
     size: rng.below(3),
     scratch: rng.below(3),
     parent: if id == 0 { none } else { rng.below(min(id, [1, 3, id][rng.below(3)])) },
+    in_place: has_marks and rng.below(2) == 0,
   })
 
   plan = best_branch_plan(Tree(nodes))
@@ -65,7 +67,7 @@ test "the model's search by sets agrees with trying every branch order" (
   seed: u64,
   count: samples.SmallCount,
 ) {
-  nodes = samples.random_nodes(seed, count)
+  nodes = samples.random_nodes(seed, count, has_marks: each(false, true))
   root = Tree(nodes).root
   peaks = model.branch_orders(nodes, root).map(order => model.peak_of(nodes, order))
   expect peaks.min() == model.least_branch_peak(nodes, root)

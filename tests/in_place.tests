@@ -119,3 +119,13 @@ test "the limit on sizes counts a marked result like any other" {
   expect best_plan(Tree([root, Node { size: most - 1, parent: 0 }])).peak == most - 1
   expect Tree([root, Node { size: most, parent: 0 }]) fails :too_large
 }
+
+test "marking a node never raises the lowest peak or the least budget" (seed: u64) {
+  tree = Tree(samples.random_nodes(seed, 20, has_marks: each(false, true)))
+  for id in 0..tree.nodes.size {
+    with_mark = Tree(marked(tree.nodes, [id]))
+    expect best_plan(with_mark).peak <= best_plan(tree).peak
+    expect best_branch_plan(with_mark).peak <= best_branch_plan(tree).peak
+    expect least_budget(with_mark) <= least_budget(tree)
+  }
+}

@@ -11,7 +11,7 @@ test "the least budget counts a step's inputs, its result and its scratch space"
 }
 
 test "the least budget is the largest need of any step" (seed: u64, count: samples.SmallCount) {
-  tree = Tree(samples.random_nodes(seed, count))
+  tree = Tree(samples.random_nodes(seed, count, has_marks: each(false, true)))
   expect model.step_needs(tree.nodes).max() == least_budget(tree)
   expect least_budget(tree) <= best_plan(tree).peak
 }

@@ -45,32 +45,34 @@ fn expect_best(nodes: [Node]) -> Bool {
 }
 
 test "no order of a small tree peaks lower" (seed: u64, count: samples.SmallCount) {
-  _ = expect_best(samples.random_nodes(seed, count))
+  _ = expect_best(samples.random_nodes(seed, count, has_marks: each(false, true)))
 }
 
 test "no order peaks lower in larger trees, of which many need interleaving" {
+  has_marks = each(false, true)
   var interleaved = 0
   for seed in 0..2000 {
-    interleaved += Int(expect_best(samples.random_nodes(u64(seed), 14)))
+    interleaved += Int(expect_best(samples.random_nodes(u64(seed), 14, has_marks)))
   }
 
   expect interleaved >= 100
 }
 
 test "the model's search agrees with trying every order" (seed: u64) {
-  nodes = samples.random_nodes(seed, 5)
+  nodes = samples.random_nodes(seed, 5, has_marks: each(false, true))
   valid = model.permutations(5).filter(order => model.is_valid(nodes, order))
   expect valid.map(order => model.peak_of(nodes, order)).min() == model.least_peak(nodes)
 }
 
 // These are too large to search, so this relies on best_plan's own check against its lower bound.
 test "the bottlenecks of a large tree show that its plan is best" (seed: u64, extra: u8) {
-  nodes = samples.random_nodes(seed, 50 + Int(extra))
+  nodes = samples.random_nodes(seed, 50 + Int(extra), has_marks: each(false, true))
   model.expect_runs_as_reported(nodes, best_plan(Tree(nodes)))
 }
 
 test "ties and zeros: every shape of five nodes, with every choice of three sizes" {
   set_time_limit(120s)
+  marks = each([false, false], [true, false], [false, true], [true, true])
   for shape in 0..24 {
     parents: List<Int?> = [none, 0, shape % 2, shape / 2 % 3, shape / 6]
     for sizes in 0..3.pow(5) {
@@ -79,6 +81,7 @@ test "ties and zeros: every shape of five nodes, with every choice of three size
           size: sizes / 3.pow(id) % 3,
           scratch: if parents.has(id) { 0 } else { leaf_scratch },
           parent: parents[id],
+          in_place: marks[id % 2],
         }))
       }
     }
@@ -86,5 +89,7 @@ test "ties and zeros: every shape of five nodes, with every choice of three size
 }
 
 test "any tree can be scaled up to the limit" (seed: u64, count: samples.SmallCount) {
-  _ = expect_best(samples.scaled_to_the_limit(samples.random_nodes(seed, count)))
+  _ = expect_best(
+    samples.scaled_to_the_limit(samples.random_nodes(seed, count, has_marks: each(false, true)))
+  )
 }

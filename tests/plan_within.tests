@@ -65,9 +65,10 @@ fn expect_chosen(tree: Tree, budget: Int) -> Bool {
 }
 
 test "the order that writes less is chosen, or the branch-at-a-time one if they tie" {
+  has_marks = each(false, true)
   var interleaved = 0
   for seed in 0..500 {
-    tree = Tree(samples.random_nodes(u64(seed), 30))
+    tree = Tree(samples.random_nodes(u64(seed), 30, has_marks))
     least = least_budget(tree)
     peak = best_plan(tree).peak
     for budget in [least, (least + peak) / 2, peak] {
@@ -84,7 +85,7 @@ test "the order that writes less is chosen, or the branch-at-a-time one if they 
 }
 
 test "no branch-at-a-time order writes less" (seed: u64, count: samples.SmallCount) {
-  tree = Tree(samples.random_nodes(seed, count))
+  tree = Tree(samples.random_nodes(seed, count, has_marks: each(false, true)))
   least = least_budget(tree)
   for budget in [least, (least + best_plan(tree).peak) / 2] {
     written = plan_within(tree, budget).written
@@ -95,6 +96,8 @@ test "no branch-at-a-time order writes less" (seed: u64, count: samples.SmallCou
 }
 
 test "a plan can be scaled up to the limit" (seed: u64, count: samples.SmallCount) {
-  tree = Tree(samples.scaled_to_the_limit(samples.random_nodes(seed, count)))
+  tree = Tree(
+    samples.scaled_to_the_limit(samples.random_nodes(seed, count, has_marks: each(false, true)))
+  )
   for budget in [least_budget(tree), Int.max_value()] { _ = expect_chosen(tree, budget) }
 }

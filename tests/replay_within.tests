@@ -50,7 +50,7 @@ test "a budget below the least is refused, but an invalid order is refused first
 }
 
 test "any order is replayed just as the rules say" (seed: u64, count: samples.SmallCount) {
-  tree = Tree(samples.random_nodes(seed, 3 * count))
+  tree = Tree(samples.random_nodes(seed, 3 * count, has_marks: each(false, true)))
   order = samples.random_order(seed, tree.nodes)
   least = least_budget(tree)
   peak = replay(tree, order).peak
@@ -70,9 +70,10 @@ test "any order is replayed just as the rules say" (seed: u64, count: samples.Sm
 }
 
 test "no way of spilling writes less for the same order" {
+  has_marks = each(false, true)
   var spilled = 0
   for seed in 0..500 {
-    tree = Tree(samples.random_nodes(u64(seed), 8)
+    tree = Tree(samples.random_nodes(u64(seed), 8, has_marks)
       .map(node => Node { ..node, size: node.size % 4, scratch: node.scratch % 5 }))
     order = samples.random_order(u64(seed), tree.nodes)
     budget = least_budget(tree) + seed % 2
@@ -85,7 +86,9 @@ test "no way of spilling writes less for the same order" {
 }
 
 test "a replay can be scaled up to the limit" (seed: u64, count: samples.SmallCount) {
-  tree = Tree(samples.scaled_to_the_limit(samples.random_nodes(seed, count)))
+  tree = Tree(
+    samples.scaled_to_the_limit(samples.random_nodes(seed, count, has_marks: each(false, true)))
+  )
   plan = replay_within(tree, samples.random_order(seed, tree.nodes), least_budget(tree))
   spill_model.expect_runs_as_reported(tree.nodes, plan, least_budget(tree))
 }

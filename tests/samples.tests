@@ -67,7 +67,7 @@ pub fn marked(nodes: [Node], ids: [Int]) -> List<Node> {
 
 // The seed also picks how deep the tree is and how widely its sizes range, so that some trees are
 // full of ties and zeros. The nodes are numbered in no particular order.
-pub fn random_nodes(seed: u64, count: Int) -> List<Node> {
+pub fn random_nodes(seed: u64, count: Int, has_marks: Bool = false) -> List<Node> {
   var rng = random.new(seed), ids = List.filled_by(count, id => Int(id))
   rng.shuffle(edit ids)
   reach = [2, 3, count][rng.below(3)]
@@ -84,6 +84,12 @@ pub fn random_nodes(seed: u64, count: Int) -> List<Node> {
       scratch: random_amount(edit rng, scratch_bits) + rng.below(1 + 4 * slope * at),
       parent: if at == 0 { none } else { ids[at - 1 - rng.below(min(at, reach))] },
     }
+  }
+
+  // Any node may be marked, even a leaf, or one that's larger than its inputs.
+  if has_marks {
+    quarters = 1 + rng.below(4)
+    for edit node in nodes { node.in_place = rng.below(4) < quarters }
   }
 
   nodes
