@@ -51,6 +51,12 @@ fn budgets_work() -> Bool {
     and refusal == "the budget is too small, since node 1 needs 5"
 }
 
+fn marks_work() -> Bool {
+  tree = Tree([Node { size: 1, in_place: true }, Node { size: 2, parent: 0 }])
+  best_plan(tree).steps.map(step => step.overwrites) == [none, 1]
+    and plan_within(tree, 2).steps.map(step => step.overwrites) == [none, 1]
+}
+
 // It also runs the library functions that the package's proofs mention, since that changes what
 // Stet has to show about them.
 fn library_works(ids: [u8]) -> Bool {
@@ -65,7 +71,8 @@ fn library_works(ids: [u8]) -> Bool {
 }
 
 fn main() -> u8 {
-  if plans_work() and refusals_work() and budgets_work() and library_works([1, 2]) { 0 } else { 1 }
+  calls_work = plans_work() and refusals_work() and budgets_work() and marks_work()
+  if calls_work and library_works([1, 2]) { 0 } else { 1 }
 }
 END
 

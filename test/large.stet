@@ -50,6 +50,33 @@ fn main() {
 
   each_leaf_writes_the_last()
   one_result_is_written_in_pieces()
+  chain_works_in_place()
+
+  // This root has to find the largest of all the other results, and then needs no more room.
+  var marked_star = tree_of(id => Node { size: 1 + id % 2, parent: 0, in_place: true })
+  marked_star[0] = Node { size: 2, in_place: true }
+  expect_peaks("star in place", marked_star, count / 2 * 3 - 1, count / 2 * 3 - 1)
+}
+
+// Each step but the first overwrites the one result that's held.
+fn chain_works_in_place() {
+  tree = Tree(List.filled_by(count, id => Node {
+    size: 5,
+    parent: if id == 0 { none } else { id - 1 },
+    in_place: id < count - 1,
+  }))
+
+  for plan in [best_branch_plan(tree), best_plan(tree)] {
+    if plan.peak != 5 { panic("expected a peak of 5") }
+    for at, step in plan.steps {
+      input: Int? = if at == 0 { none } else { step.node + 1 }
+      if step.overwrites != input { panic("step {at} is wrong") }
+    }
+  }
+
+  if least_budget(tree) != 5 or plan_within_least("chain in place", tree).written != 0 {
+    panic("expected the chain to fit within 5")
+  }
 }
 
 // Each leaf needs the whole budget, and so does the root.
