@@ -111,6 +111,7 @@ pub fn replay(tree: Tree, order: [Int]) -> Plan fails OrderError {
 
   check_order(tree, order)
   var steps = List<Step>(), held = 0, peak = 0
+  steps.reserve(order.size)
   for at, node in order {
     invariant held == held_after(tree.nodes, order[..at]) and held >= 0
     invariant steps.size == at

@@ -83,6 +83,7 @@ pub fn fit(tree: Tree, plan: Plan, budget: Int) -> BudgetedPlan {
   // writing them always makes enough room.
   var candidates = Heap<Candidate>(), written = List.filled(tree.nodes.size, 0), on_disk = 0
   var steps = List<BudgetedStep>(), peak = 0, total = 0, disk_peak = 0
+  steps.reserve(order.size)
   for at, step in plan.steps {
     invariant steps.size == at and are_steps_within(nodes, order, budget, steps)
     invariant written == written_by(nodes, steps) and on_disk == disk_after(steps)
