@@ -9,7 +9,7 @@ import ./leastmem {
 }
 import ./src/rules {
   children_of, held_after_a_step, is_branch_at_a_time, is_held, is_valid_order, memory_during,
-  size_of_children, step_need,
+  new_room, overwritten_by, result_is_covered, size_of_children, step_need,
 }
 import ./src/spill_rules {
   amount_of, are_parts, disk_holds_what_is_due, due, due_from, dues, is_replay_within, is_waiting,

@@ -25,15 +25,17 @@ pub proof fn figures_are_followed(
   spec step = plan.steps[at]
   spec before = if at == 0 { 0 } else { plan.steps[at - 1].after }
   claim step.node == order[at] and step.frees == children_of(nodes, step.node)
+  spec room = new_room(nodes, step.node)
   claim nodes.get(step.node) is some(node)
-    and step.during
-      == before - total_of(step.writes) + total_of(step.reads) + node.size + node.scratch
-    and step.after == step.during - node.scratch - size_of_children(nodes, step.node)
+    and step.during == before - total_of(step.writes) + total_of(step.reads) + room + node.scratch
+    and step.after
+      == step.during - node.scratch - (size_of_children(nodes, step.node) - (node.size - room))
   claim step.after <= step.during <= budget
 
   step_of_a_plan(tree, order, budget, plan, at)
   if at > 0 { step_of_a_plan(tree, order, budget, plan, at - 1) }
   held_after_a_step(nodes, order, at)
+  result_is_covered(nodes, step.node)
 }
 
 // A step only writes what's in memory: part of a result that's been made and isn't freed yet, and

@@ -16,8 +16,8 @@ import ./bound {
 import ./rules {
   branch_by_parent, branch_of_child, branches_are_apart, children_are_listed, held_after,
   held_after_a_step, is_held, is_in_branch, is_valid_order, is_valid_start, max_int, memory_during,
-  min_int, position, positions, room_for, room_for_a_step, size_of_children, top_runs_last,
-  what_a_step_holds,
+  min_int, new_room, position, positions, room_for, room_for_a_step, size_of_children, step_need,
+  top_runs_last, what_a_step_holds,
 }
 import ./tree { Node, Tree }
 

@@ -3,7 +3,7 @@
 
 import ./rules {
   children_of, held_after, held_after_a_step, is_valid_order, is_valid_start, memory_during,
-  step_fits,
+  overwritten_by, step_fits,
 }
 import ./tree { Node, Tree }
 
@@ -72,6 +72,7 @@ pub spec fn Step.is_replay_of(self, nodes: [Node], order: [Int], at: Int) -> Boo
   0 <= at < order.size
     and @node == order[at]
     and @frees == children_of(nodes, @node)
+    and @overwrites == overwritten_by(nodes, @node)
     and @during == memory_during(nodes, order, at)
     and @after == held_after(nodes, order[..at + 1])
 }

@@ -93,11 +93,41 @@ pub spec fn held_after(nodes: [Node], done: [Int]) -> Int {
   range_list(0, nodes.size).sum(id => if is_held(nodes, done, id) { nodes[id].size } else { 0 })
 }
 
+// Whether none of a node's children is larger than this one, or as large with a lower number.
+pub spec fn is_largest_input(nodes: [Node], node: Int, input: Int) -> Bool {
+  0 <= input < nodes.size and nodes[input].parent == node and every id in 0..nodes.size {
+    if nodes[id].parent == node {
+      nodes[id].size < nodes[input].size or (nodes[id].size == nodes[input].size and id >= input)
+    }
+  }
+}
+
+// A marked node overwrites its largest input, if it has any, and an unmarked one overwrites none.
+pub spec fn overwritten_by(nodes: [Node], node: Int) -> Int? {
+  opaque
+
+  claim if result is some(input) { 0 <= input < nodes.size and nodes[input].parent == node }
+
+  if not (0 <= node < nodes.size and nodes[node].in_place) { return none }
+  range_list(0, nodes.size).first_where(id => is_largest_input(nodes, node, id))
+}
+
+// The part of a node's result that doesn't fit in the place of an input that it overwrites.
+pub spec fn new_room(nodes: [Node], node: Int) -> Int {
+  opaque
+
+  claim if 0 <= node < nodes.size { 0 <= result <= nodes[node].size }
+
+  if not 0 <= node < nodes.size { return 0 }
+  input = overwritten_by(nodes, node) else return nodes[node].size
+  max(nodes[node].size - nodes[input].size, 0)
+}
+
 // The memory in use while the step at a position runs.
 pub spec fn memory_during(nodes: [Node], order: [Int], at: Int) -> Int {
   id = order.get(at) else return 0
   node = nodes.get(id) else return 0
-  held_after(nodes, order[..at]) + node.size + node.scratch
+  held_after(nodes, order[..at]) + new_room(nodes, id) + node.scratch
 }
 
 // The memory in use once a node's step has finished.
@@ -177,7 +207,7 @@ pub spec fn size_of_children(nodes: [Node], node: Int) -> Int {
 // What a step holds even if every other result is on disk.
 pub spec fn step_need(nodes: [Node], id: Int) -> Int {
   if not 0 <= id < nodes.size { return 0 }
-  size_of_children(nodes, id) + nodes[id].size + nodes[id].scratch
+  size_of_children(nodes, id) + new_room(nodes, id) + nodes[id].scratch
 }
 
 pub spec fn is_enough(nodes: [Node], budget: Int) -> Bool {

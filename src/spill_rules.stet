@@ -5,8 +5,8 @@ part proofs/least_writes, proofs/spill_rules
 
 import ./rules {
   children_are_listed, children_of, held_after, held_after_a_step, is_branch_at_a_time, is_held,
-  is_valid_order, max_int, memory_during, position, positions, size_of_children, sizes_by_number,
-  step_need,
+  is_valid_order, max_int, memory_during, overwritten_by, position, positions, size_of_children,
+  sizes_by_number, step_need,
 }
 import ./spill { BudgetedPlan, BudgetedStep, Transfer }
 import ./tree { Node, Tree }
@@ -127,6 +127,7 @@ pub spec fn is_step_within(
   0 <= at < order.size
     and step.node == order[at]
     and step.frees == children_of(nodes, step.node)
+    and step.overwrites == overwritten_by(nodes, step.node)
     and are_parts(nodes, written)
     and are_writes_in_turn(nodes, order, at, step.writes, written)
     and are_reads_of(step.frees, step.reads, written)

@@ -4,8 +4,8 @@ part proofs/tree
 
 import ./rules {
   ancestor, children_are_listed, children_of, climb_by_parent, climbs_add_up, inputs_fit,
-  is_in_branch, is_on_cycle, is_tree, is_valid_order, position, positions, size_of_children,
-  total_fits,
+  is_in_branch, is_on_cycle, is_tree, is_valid_order, is_largest_input, new_room, overwritten_by,
+  position, positions, size_of_children, total_fits,
 }
 
 // An amount of memory, in whatever unit the caller chooses.
@@ -115,7 +115,10 @@ internal fn Tree.input_size(self, node: Int) -> Int {
 // The child whose result a node's own takes the place of.
 internal fn Tree.overwritten_by(self, node: Int) -> Int? {
   proved require 0 <= node < @nodes.size
+  claim result == overwritten_by(@nodes, node)
+  claim never panics
 
+  proof children_are_listed(@nodes, node)
   if not @nodes[node].in_place { return none }
   @children[node].max_by(child => @nodes[child].size)
 }
@@ -123,6 +126,8 @@ internal fn Tree.overwritten_by(self, node: Int) -> Int? {
 // The room that a node's result needs, beyond any input whose place it takes.
 internal fn Tree.new_room(self, node: Int) -> Int {
   proved require 0 <= node < @nodes.size
+  claim result == new_room(@nodes, node)
+  claim never panics
 
   input = @overwritten_by(node) else return @nodes[node].size
   max(@nodes[node].size - @nodes[input].size, 0)

@@ -15,7 +15,7 @@ spec fn growth_of(nodes: [Node], steps: [Int]) -> Int {
 spec fn height(nodes: [Node], steps: [Int], at: Int) -> Int {
   id = steps.get(at) else return 0
   node = nodes.get(id) else return 0
-  growth_of(nodes, steps[..at]) + node.size + node.scratch
+  growth_of(nodes, steps[..at]) + new_room(nodes, id) + node.scratch
 }
 
 // Whether a segment's growth is that of its steps, and none of them climbs above its hill.
@@ -109,7 +109,7 @@ proof fn measures_add_up(nodes: [Node], heaps: [Heap<Segment>], ids: [Int], most
 proof fn step_is_measured(nodes: [Node], step: Segment, node: Int) {
   require 0 <= node < nodes.size, step.steps == [node]
   require step.growth == nodes[node].size - size_of_children(nodes, node)
-  require step.drop == nodes[node].scratch + size_of_children(nodes, node)
+  require step.drop == step_need(nodes, node) - nodes[node].size
   claim is_measured(nodes, step)
 }
 

@@ -94,7 +94,7 @@ proof fn memory_of_own_step(tree: Tree, order: [Int], node: Int) {
   require is_valid_order(nodes, order), 0 <= node < nodes.size
 
   claim memory_during(nodes, order, position(order, node))
-    == memory_after(nodes, order, node) + size_of_children(nodes, node) + nodes[node].scratch
+    == memory_after(nodes, order, node) - nodes[node].size + step_need(nodes, node)
 
   held_after_a_step(nodes, order, position(order, node))
 }

@@ -33,7 +33,7 @@ spec fn is_rest_of(rest: [Segment], inputs: [Segment]) -> Bool {
 // segments that drop at least as far as the source.
 spec fn is_source(tree: Tree, node: Int, inputs: [Segment], drop: Int, source_drop: Int?) -> Bool {
   own = tree.nodes.get(node) else return false
-  source = source_drop else return drop <= size_of_children(tree.nodes, node) + own.scratch
+  source = source_drop else return own.size + drop <= step_need(tree.nodes, node)
   has_drop(inputs, source)
     and left_by(inputs, source) + source >= own.size + drop
     and (node == tree.root or left_by(inputs, source) >= own.size)

@@ -18,8 +18,7 @@ spec fn valleys_held(nodes: [Node], floors: [Floor?], done: [Int]) -> Int {
 
 // Whether a node's own step needs as much as a floor's hill.
 spec fn is_own(nodes: [Node], node: Int, floor: Floor) -> Bool {
-  0 <= node < nodes.size
-    and floor.hill <= size_of_children(nodes, node) + nodes[node].size + nodes[node].scratch
+  0 <= node < nodes.size and floor.hill <= step_need(nodes, node)
 }
 
 // Whether a floor follows from those of a node's children, whichever of them climbs last.

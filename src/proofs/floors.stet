@@ -28,7 +28,7 @@ pub spec fn is_exact(
   if is_bottleneck.size != nodes.size or not 0 <= node < nodes.size { return false }
   if not is_bottleneck[node] { return is_highest_inherited(nodes, floors, node, proposed) }
   proposed is some(floor)
-    and floor.hill == size_of_children(nodes, node) + nodes[node].size + nodes[node].scratch
+    and floor.hill == step_need(nodes, node)
     and floor.valley == nodes[node].size
 }
 

@@ -36,7 +36,7 @@ spec fn is_planned(
   budget: Int,
 ) -> Bool {
   if not 0 <= node < nodes.size { return false }
-  own = size_of_children(nodes, node) + nodes[node].size + nodes[node].scratch
+  own = step_need(nodes, node)
   (every j in 0..list.size {
     every i in 0..j { goes_first(nodes, peaks, list[i], list[j]) }
   })

@@ -98,6 +98,14 @@ pub proof fn inputs_fit(tree: Tree, node: Int) {
   sizes_by_number(tree.nodes)
 }
 
+// A step needs at least as much as its result, even if that takes an input's place.
+pub proof fn result_is_covered(nodes: [Node], node: Int) {
+  require 0 <= node < nodes.size
+  claim nodes[node].size <= size_of_children(nodes, node) + new_room(nodes, node)
+
+  if overwritten_by(nodes, node) is some(input) { size_of_one(nodes, input) }
+}
+
 pub proof fn sizes_by_number(nodes: [Node]) {
   claim nodes.sum(node => node.size) == range_list(0, nodes.size).sum(id => nodes[id].size)
 }
@@ -193,6 +201,7 @@ pub proof fn room_for_a_step(tree: Tree, node: Int) {
   spec nodes = tree.nodes
   spec inputs = size_of_children(nodes, node)
   claim inputs >= 0 and inputs + nodes[node].size + nodes[node].scratch <= room_for(nodes, node)
+  claim nodes[node].size <= inputs + new_room(nodes, node) by { result_is_covered(nodes, node) }
   claim every child in 0..nodes.size {
     if nodes[child].parent == node {
       room_for(nodes, child) - nodes[child].size + inputs + nodes[node].size
