@@ -2,14 +2,16 @@
 // proofs, and the package's users can't import it.
 
 part src/budget_laws, src/proofs/budget_laws
+part src/in_place_laws, src/proofs/in_place_laws
 
 import ./leastmem {
-  BudgetedPlan, BudgetedStep, Node, Plan, Tree, best_branch_plan, best_plan, plan_within, replay,
-  replay_within,
+  BudgetedPlan, BudgetedStep, Node, Plan, Tree, best_branch_plan, best_plan, least_budget,
+  plan_within, replay, replay_within,
 }
 import ./src/rules {
-  children_of, held_after_a_step, is_branch_at_a_time, is_held, is_valid_order, memory_during,
-  new_room, overwritten_by, result_is_covered, size_of_children, step_need,
+  children_are_listed, children_of, held_after_a_step, is_branch_at_a_time, is_held,
+  is_largest_input, is_valid_order, memory_during, new_room, overwritten_by, result_is_covered,
+  size_of_children, step_need,
 }
 import ./src/spill_rules {
   amount_of, are_parts, disk_holds_what_is_due, due, due_from, dues, is_replay_within, is_waiting,
