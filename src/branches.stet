@@ -78,12 +78,13 @@ fn plan_branch(tree: Tree, peaks: [Int], edit children: List<Int>, node: Int, bu
   // back the most between its peak and its end goes first, while the least is held.
   children.sort_by(child => tree.nodes[child].size - peaks[child])
 
-  prove lists_children(tree.nodes, children, node)
   proof children_fit(tree, children, node)
   var held = 0, peak = 0
   for at, child in children {
     invariant held == size_of(tree.nodes, children[..at])
     invariant 0 <= peak <= room_for(tree.nodes, node)
+
+    // The peak is the most that any branch so far needs.
     invariant every i in 0..at { need(tree.nodes, peaks, children, i) <= peak }
     invariant peak == 0 or any i in 0..at { need(tree.nodes, peaks, children, i) == peak }
 

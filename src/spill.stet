@@ -76,7 +76,6 @@ pub fn fit(tree: Tree, plan: Plan, budget: Int) -> BudgetedPlan {
 
   spec nodes = tree.nodes
   order = plan.order()
-  prove order == plan.steps.map(step => step.node)
   turns = list_positions(tree, order)
 
   // A result that's been used stays in the heap. Those that still wait are all above it, and
@@ -195,6 +194,8 @@ fn write_out(
   while wanted > 0 {
     invariant total_of(writes) + wanted == excess
       and 0 <= wanted <= left_waiting(nodes, order, written, at)
+
+    // What's been written of each result includes the writes so far.
     invariant adds_writes(old written, writes, written) and are_parts(nodes, written)
 
     // The heap still has every result that waits with some part in memory.

@@ -86,8 +86,6 @@ proof fn gathered_is_measured(tree: Tree, heaps: [Heap<Segment>], at: Int, pool:
   children_are_listed(nodes, node)
   room_for_a_step(tree, node)
   measures_add_up(nodes, heaps, children, drop_limit(nodes, node) - size_of_children(nodes, node))
-  permutation_has_same_items(pool, gathered(heaps, children))
-  permutation_sum(pool, gathered(heaps, children), segment => segment.growth)
 }
 
 proof fn measures_add_up(nodes: [Node], heaps: [Heap<Segment>], ids: [Int], most_drop: Int) {

@@ -160,8 +160,6 @@ proof fn last_child_needs_as_much(
   }
 
   left_by_number(nodes, amounts, others)
-  prove size_of(nodes, others) - total_at(amounts, others)
-    <= inputs_left(nodes, order, amounts, top, position(order, child))
   sum_without(list[..end + 1], last, id => if 0 <= id < nodes.size { nodes[id].size } else { 0 })
   sum_without(list[..end + 1], last, id => if 0 <= id < amounts.size { amounts[id] } else { 0 })
   prove total_at(amounts, others) <= total_at(amounts, list[..end + 1]) <= total_at(amounts, list)

@@ -17,7 +17,6 @@ proof fn more_on_disk_leaves_less(tree: Tree, order: [Int], disk: [Int], more: [
     <= memory_during(nodes, order, at) - disk.sum()
 
   memory_within(tree, order, disk, at)
-  prove left_waiting(nodes, order, more, at) <= left_waiting(nodes, order, disk, at)
 }
 
 proof fn fitting_plan_needs_no_disk(tree: Tree, plan: Plan, order: [Int], budget: Int, bound: Int) {

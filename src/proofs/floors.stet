@@ -55,7 +55,6 @@ proof fn exact_floor_is_added(
   claim every id in order[..at + 1] {
     is_exact(nodes, is_bottleneck, changed, id, changed[id])
   } by {
-    what_a_step_holds(nodes, order, at)
     prove nodes[order[at]].parent != id
   }
 }

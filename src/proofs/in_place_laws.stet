@@ -23,6 +23,7 @@ proof fn marks_never_raise_a_need(nodes: [Node], marked: [Node], node: Int) {
   claim new_room(marked, node) <= new_room(nodes, node)
   claim step_need(marked, node) <= step_need(nodes, node)
 
+  // A node that was already marked overwrites the same input as before.
   prove every id in 0..nodes.size {
     is_largest_input(marked, node, id) == is_largest_input(nodes, node, id)
   }

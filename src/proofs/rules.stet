@@ -82,14 +82,7 @@ pub proof fn step_fits(tree: Tree, order: [Int], at: Int) {
   claim memory_during(tree.nodes, order, at) <= max_int
 
   spec nodes = tree.nodes
-  what_a_step_holds(nodes, order, at)
   sizes_by_number(nodes)
-  sum_differs_at(
-    range_list(0, nodes.size),
-    order[at],
-    id => if id == order[at] or is_held(nodes, order[..at], id) { nodes[id].size } else { 0 },
-    id => if is_held(nodes, order[..at], id) { nodes[id].size } else { 0 },
-  )
 }
 
 pub proof fn inputs_fit(tree: Tree, node: Int) {
@@ -103,6 +96,7 @@ pub proof fn result_is_covered(nodes: [Node], node: Int) {
   require 0 <= node < nodes.size
   claim nodes[node].size <= size_of_children(nodes, node) + new_room(nodes, node)
 
+  // The overwritten input is one of the children.
   if overwritten_by(nodes, node) is some(input) { size_of_one(nodes, input) }
 }
 
@@ -175,7 +169,6 @@ pub proof fn branches_are_apart(tree: Tree, node: Int, a: Int, b: Int) {
 
   if is_in_branch(tree.nodes, node, b) {
     branches_nest(tree, node, a, b)
-    branch_by_parent(tree, b, a)
 
     // If a is the lower of the two, its parent is in b's branch too, and so can't run after b.
     if is_in_branch(tree.nodes, a, b) and tree.nodes[a].parent is some(parent) {

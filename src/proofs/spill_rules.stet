@@ -199,7 +199,6 @@ pub proof fn disk_holds_what_is_due(tree: Tree, order: [Int], budget: Int, steps
     steps_go_on(nodes, order, budget, rest, step)
     one_more_step(nodes, rest, step)
     disk_holds_what_is_due(tree, order, budget, rest)
-    unfold is_step_within(nodes, order, budget, rest.size, step, written, disk_after(steps))
     writes_are_added(nodes, order, rest.size, written_by(nodes, rest), step.writes, written)
     reads_add_up(step.frees, step.reads, written)
     inputs_are_due(tree, order, written, rest.size)
@@ -228,7 +227,6 @@ proof fn read_of_a_result(nodes: [Node], node: Int, reads: [Transfer], written: 
   claim amount_of(reads, id) == if nodes[id].parent == node { written[id] } else { 0 }
 
   children_are_listed(nodes, node)
-  unfold are_reads_of(children_of(nodes, node), reads, written)
   spec ids =
     children_of(nodes, node).filter(child => 0 <= child < written.size and written[child] > 0)
   prove ids.has(id) == (nodes[id].parent == node and written[id] > 0)
