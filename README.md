@@ -36,13 +36,52 @@ demo/main.stet draws both plans for this tree. Build it with `stet build demo/ma
 | `best_plan(tree)` | Returns the plan with the lowest peak of all. It interleaves branches, by Liu's method, only if that beats finishing them one at a time. That's decided once for the whole tree, so it may then also interleave branches that didn't need it. |
 | `best_branch_plan(tree)` | Returns the best plan that finishes each branch before it starts another, as a recursive evaluator does. |
 | `replay(tree, order)` | Returns the plan for an order of your own. It fails with an `OrderError` unless the order runs every node once, after its children. |
-| `least_budget(tree)` | Returns the largest need of any one step: its children's results, its own result and its scratch space. |
+| `least_budget(tree)` | Returns the largest need of any one step: its children's results, any new room for its own result, and its scratch space. |
 | `plan_within(tree, budget)` | Chooses an order, and returns a plan that keeps it within the budget by spilling to disk. It fails with a `BudgetError` for a budget below the least. |
 | `replay_within(tree, order, budget)` | Does the same for an order of your own. It fails with an `OrderError` as `replay` does, and only then looks at the budget. |
 
-A `Plan` has its `steps` and its `peak`. `plan.order()` lists just the nodes, and `plan.profile()` just the memory during each step. A `Step` has the `node` to run, the nodes whose results it `frees` when it finishes, and the memory in use `during` and `after` it.
+A `Plan` has its `steps` and its `peak`. `plan.order()` lists just the nodes, and `plan.profile()` just the memory during each step. A `Step` has the `node` to run, the nodes whose results it `frees` when it finishes, the memory in use `during` and `after` it, and the input that it `overwrites`, if it works in place.
 
 To plan several computations together, give them a common root of size 0. All their results are then held to the end.
+
+## Working in place
+If a step puts its result over one of its inputs, as adding two arrays can, mark its node with `in_place: true`.
+
+```stet
+import vendor/leastmem { Node, Tree, best_plan }
+
+fn main() {
+  tree = Tree([
+    Node { size: 100, in_place: true },  // The sum of the other two.
+    Node { size: 100, parent: 0 },
+    Node { size: 100, parent: 0 },
+  ])
+
+  plan = best_plan(tree)
+  Console.print("peak {plan.peak}")  // 200, where it would be 300 without the mark
+  for step in plan.steps {
+    match step.overwrites {
+      some(input) => Console.print("run {step.node}, putting its result over {input}")
+      none => Console.print("run {step.node}, putting its result in new room")
+    }
+
+    for id in step.frees {
+      if step.overwrites == id {
+        // This room now holds the result, so only the rest of it is released.
+        Console.print("trim {id} to {tree.nodes[step.node].size}, and keep it as {step.node}")
+      } else {
+        Console.print("free {id}")
+      }
+    }
+  }
+}
+```
+
+A marked node's result takes the place of its largest input, or of the lowest-numbered one if several are as large. Its step, budgeted or not, names that input as `overwrites`, which is `none` for an unmarked node. Every call counts memory this way.
+- **Don't drop the overwritten input.** It's still among the step's `frees`, but release only the part that the result doesn't cover. From then on, the rest is the step's own result, held at its own size.
+- **Within a budget,** whatever is on disk of that input is first read back, like any other.
+- **A result that's larger than its largest input** still overwrites it, and the step is given new room for just the difference. So mark such a node only if you can grow that input without copying it.
+- **A node with no inputs** has nothing to overwrite, so a mark on it does nothing.
 
 ## Planning within a budget
 ```stet
@@ -82,18 +121,20 @@ A `BudgetedPlan` has all that a `Plan` has, and also the total `written` and its
 **Some other interleaved order may write less still.** tests/plan_within.tests has a tree of five nodes for which the chosen plan writes 4, and another order 3. If you know such an order, give it to `replay_within`.
 
 ## How memory is counted
-Sizes are whole numbers in any unit, and can't be negative (`Amount.of(n)` tests one from outside). While a node runs, memory holds its result, its scratch space, and every earlier result whose parent hasn't finished, including its own children's. When it finishes, its scratch space and its children's results are freed. The root's result is never freed.
+Sizes are whole numbers in any unit, and can't be negative (`Amount.of(n)` tests one from outside). While a node runs, memory holds its result, its scratch space, and every earlier result whose parent hasn't finished, including its own children's. Room that its result shares with an input that it overwrites counts once. When it finishes, its scratch space and its children's results are freed, except for that shared room. The root's result is never freed.
 
-Planning takes O(n log² n) time at worst, and doesn't recurse, so a tree can be any depth. A million nodes take about 0.5 to 2.5 seconds and 300 MB, depending on the shape (test/large.stet). Within a budget they take about as long, and up to about 500 MB, even if nearly every step writes.
+Planning takes O(n log² n) time at worst, and doesn't recurse, so a tree can be any depth. A million nodes take about 0.5 to 2.5 seconds and 300 MB, depending on the shape (test/large.stet). Within a budget they take about as long, and up to about 550 MB, even if nearly every step writes.
 
 ## How far you can trust it
-**Proved,** for trees of every size and shape. The claims are in leastmem.stet, proved.stet, src/budget_laws.stet, src/tree.stet, src/plan.stet, src/budget.stet and src/spill.stet, in terms that src/rules.stet and src/spill_rules.stet define. src/proofs/ has the reasons.
+**Proved,** for trees of every size and shape. The claims are in leastmem.stet, proved.stet, src/budget_laws.stet, src/in_place_laws.stet, src/tree.stet, src/plan.stet, src/budget.stet and src/spill.stet, in terms that src/rules.stet and src/spill_rules.stet define. src/proofs/ has the reasons.
 - `Tree` accepts just the lists that form one tree and whose total fits. What an error says is true, so the node that it names for a cycle is on one.
 - Every tree that it accepts gets both plans. No call overflows, panics, runs out of stack or loops forever.
 - Both plans run every node once, after its children. `replay` accepts just the orders that do.
 - A refused order is reported by its first fault. If several children haven't run, or several nodes never do, it names the lowest number.
 - In every `Plan` that's returned, each step's memory is exactly what's described above, and the peak is the highest of those. `plan.order()` and `plan.profile()` match the steps.
 - Each result but the root's is freed exactly once, by its parent's step, so no step needs a result that's gone. A step lists what it frees in the order of their numbers.
+- In every plan, budgeted or not, a step overwrites an input just if its node is marked and has one. That's the largest input, or the lowest-numbered of those, and the step lists it among its frees.
+- Marking more nodes never raises the peak of `best_plan`, or `least_budget`.
 - `best_branch_plan` finishes each branch before it starts another, and no order that does so peaks lower. Of two branches with one parent, the one that gives back more from its peak to its end runs first, and ties go by number.
 - No order at all peaks lower than `best_plan`. It either peaks lower than every branch-at-a-time order, or is the very plan that `best_branch_plan` returns.
 - `least_budget` is the largest need of any step. The two budgeted calls refuse just the budgets below it, and name it and the lowest node that needs it. `replay_within` first refuses an invalid order, by its first fault.
@@ -115,10 +156,11 @@ Planning takes O(n log² n) time at worst, and doesn't recurse, so a tree can be
 - That each planner's order is valid, and that the overall peak meets a lower bound (src/bound.stet). These two checks are proved never to fail, so they only guard against a fault in what the proofs suppose.
 
 **Only tested:**
-- Speed. test/large.stet plans six shapes of a million nodes, with and without a budget, and two more in which nearly every step writes. Quadratic work wouldn't get through those. The bound of O(n log² n) isn't proved, and the seconds and megabytes above were measured by hand.
+- Speed. test/large.stet plans six shapes of a million nodes, with and without a budget, two more in which nearly every step writes, and two that work in place. Quadratic work wouldn't get through those. The bound of O(n log² n) isn't proved, and the seconds and megabytes above were measured by hand.
 - That a program which says `must not panic` and `must terminate` can use the package. Stet proves those afresh for each program, and test/importer.sh releases one that makes every call.
+- That a tree with no marks is planned just as it was before nodes could be marked. The earlier tests still pin those plans. Its speed was compared by hand, and is within a few percent.
 - The wording of the errors, and the demo.
 
-In case a definition is wrong, the tests also compare the package with slow, plain versions of the rules (tests/model.tests): the overall plan on trees of up to 14 nodes, the branch-at-a-time plan on up to 100, its ties on 120, and refused orders on up to 40. tests/spill_model.tests does the same for budgets: replays on up to 24 nodes, the choice of order on 30, and every way of spilling on 8.
+In case a definition is wrong, the tests also compare the package with slow, plain versions of the rules (tests/model.tests): the overall plan on trees of up to 14 nodes, the branch-at-a-time plan on up to 100, its ties on 120, and refused orders on up to 40. tests/spill_model.tests does the same for budgets: replays on up to 24 nodes, the choice of order on 30, and every way of spilling on 8. The comparisons of plans run both with and without marks.
 
 The methods are from Joseph W. H. Liu's "On the storage requirement in the out-of-core multifrontal method for sparse factorization" (1986) and "An application of generalized tree pebbling to sparse matrix factorization" (1987).
