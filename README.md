@@ -157,7 +157,7 @@ Planning takes O(n log² n) time at worst, and doesn't recurse, so a tree can be
 
 **Only tested:**
 - Speed. test/large.stet plans six shapes of a million nodes, with and without a budget, two more in which nearly every step writes, and two that work in place. Quadratic work wouldn't get through those. The bound of O(n log² n) isn't proved, and the seconds and megabytes above were measured by hand.
-- That a program which says `must not panic` and `must terminate` can use the package. Stet proves those afresh for each program, and test/importer.sh releases one that makes every call.
+- That a program which says `must not panic` and `must terminate` can use the package. Stet proves those afresh for each program, and slow/importer.sh releases one that makes every call. That takes over a minute, so the gate doesn't run it. Run it from this folder after any change to the code or its claims.
 - That a tree with no marks is planned just as it was before nodes could be marked. The earlier tests still pin those plans. Its speed was compared by hand, and is within a few percent.
 - The wording of the errors, and the demo.
 

@@ -101,7 +101,7 @@ internal fn Tree.input_size(self, node: Int) -> Int {
 
   proof inputs_fit(self, node)
 
-  // An importer's `must not panic` can't rule out an overflow inside `sum` (test/importer.sh).
+  // An importer's `must not panic` can't rule out an overflow inside `sum` (slow/importer.sh).
   var total = 0
   for at, child in @children[node] {
     invariant total == @children[node][..at].sum(id => @nodes[id].size)

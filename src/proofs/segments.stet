@@ -6,7 +6,7 @@
 part of liu
 
 // The heaps' order. If a `proved require` named the code's own runs_later, a program that imports
-// the package couldn't be shown not to panic (test/importer.sh).
+// the package couldn't be shown not to panic (slow/importer.sh).
 spec fn is_later(a: Segment, b: Segment) -> Bool {
   a.drop < b.drop or (a.drop == b.drop and a.last > b.last)
 }

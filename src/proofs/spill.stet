@@ -2,7 +2,7 @@
 
 part of spill
 
-// The heap's order. A `proved require` can't name the code's own (test/importer.sh).
+// The heap's order. A `proved require` can't name the code's own (slow/importer.sh).
 spec fn is_above(a: Candidate, b: Candidate) -> Bool {
   a.due > b.due or (a.due == b.due and a.node < b.node)
 }
