@@ -127,29 +127,41 @@ Planning takes O(n log² n) time at worst, and doesn't recurse, so a tree can be
 
 ## How far you can trust it
 **Proved,** for trees of every size and shape. The claims are in leastmem.stet, proved.stet, src/budget_laws.stet, src/in_place_laws.stet, src/tree.stet, src/plan.stet, src/budget.stet and src/spill.stet, in terms that src/rules.stet and src/spill_rules.stet define. src/proofs/ has the reasons.
-- `Tree` accepts just the lists that form one tree and whose total fits. What an error says is true, so the node that it names for a cycle is on one.
+
+Trees and orders:
+- `Tree` accepts a list exactly when it forms one tree, and its results and largest scratch space total at most 2^63 - 1. What an error says is true, so the node that it names for a cycle is on one.
 - Every tree that it accepts gets both plans. No call overflows, panics, runs out of stack or loops forever.
-- Both plans run every node once, after its children. `replay` accepts just the orders that do.
+- Every plan runs each node once, after its children. `replay` accepts an order exactly when it does that.
 - A refused order is reported by its first fault. If several children haven't run, or several nodes never do, it names the lowest number.
-- In every `Plan` that's returned, each step's memory is exactly what's described above, and the peak is the highest of those. `plan.order()` and `plan.profile()` match the steps.
-- Each result but the root's is freed exactly once, by its parent's step, so no step needs a result that's gone. A step lists what it frees in the order of their numbers.
-- In every plan, budgeted or not, a step overwrites an input just if its node is marked and has one. That's the largest input, or the lowest-numbered of those, and the step lists it among its frees.
-- Marking more nodes never raises the peak of `best_plan`, or `least_budget`.
-- `best_branch_plan` finishes each branch before it starts another, and no order that does so peaks lower. Of two branches with one parent, the one that gives back more from its peak to its end runs first, and ties go by number.
+
+Memory:
+- In every `Plan` that's returned, each step's memory is exactly as "How memory is counted" says, and the peak is the highest of those. `plan.order()` and `plan.profile()` match the steps.
+- Each result but the root's is among the `frees` of its parent's step and no other, so no step needs a result that's gone. A step lists its frees in the order of their numbers.
 - No order at all peaks lower than `best_plan`. It either peaks lower than every branch-at-a-time order, or is the very plan that `best_branch_plan` returns.
-- `least_budget` is the largest need of any step. The two budgeted calls refuse just the budgets below it, and name it and the lowest node that needs it. `replay_within` first refuses an invalid order, by its first fault.
-- A budgeted plan runs a valid order and never exceeds its budget. Its writes and reads are just those described above, and every figure in it is exactly what following them gives.
+- `best_branch_plan` finishes each branch before it starts another, and no order that does so peaks lower. Of two branches with one parent, the one whose memory falls further from its peak to its end runs first, and ties go by number.
+
+Working in place:
+- In every plan, budgeted or not, a step overwrites an input exactly when its node is marked and has one. That's the largest input, or the lowest-numbered of those, and the step lists it among its frees.
+- Marking more nodes never raises the peak of `best_plan`, or `least_budget`.
+
+Budgets:
+- `least_budget` is the largest need of any step. The two budgeted calls refuse a budget exactly when it's below that, and name the least budget and the lowest node that needs it. `replay_within` first refuses an invalid order, by its first fault.
+- A budgeted plan never exceeds its budget. It writes and reads as "Planning within a budget" says, and every figure in it is exactly what following its steps gives.
 - A step only writes what's in memory, and finds its inputs wholly in memory. Whatever is written is read back exactly once.
 - No way of spilling writes less for the same order and budget, even one that writes early, reads early or writes something twice.
-- No branch-at-a-time order writes less than `plan_within`, and nor does the order of `best_plan`. Either it runs that order, and every branch-at-a-time order writes more, or it finishes one branch at a time. Siblings then run as in `best_branch_plan`, except that a branch's own peak counts as no more than the budget.
+- No branch-at-a-time order writes less than `plan_within`, and nor does the order of `best_plan`.
+- `plan_within` finishes one branch at a time, unless the order of `best_plan` writes less than every order that does. Its branches take turns as in `best_branch_plan`, except that a branch's own peak counts as no more than the budget.
 - `plan_within` writes nothing if `best_plan` fits, and interleaves nothing if `best_branch_plan` fits.
 
 **Where the proofs stop:**
 - They suppose that the planner itself has enough memory and time, and that Stet's own library, such as its sort and its heap, does what it claims. Not all of that library is proved.
-- They're about memory as it's counted above, and about the sizes that you give.
+- They're about memory as it's counted above, and about the sizes that you give. So they suppose that you can grow or trim an overwritten input without copying it.
 - When interleaving pays and several orders share the lowest peak, they don't say which one you get, or that it interleaves as little as it could.
+- `plan_within` doesn't try every order. Another may write far less, and marking a node can make it write more. REVIEWS.md has a tree for which it writes nearly 100 times as much as another order.
 - Writing least is about the total amount, and not the number of writes or the disk peak.
 - When a list of nodes has several faults, they don't say which one `Tree` names.
+
+**Known to fail:** `stet release` refuses a program that calls `plan_within` or `replay_within`. Stet proves the package's claims afresh for each program, and can't find one of those proofs there (REVIEWS.md). `stet build` works, and programs that make only the other calls can be released.
 
 **Checked at run time:**
 - That a size isn't negative, as your code builds a `Node`.
@@ -157,7 +169,7 @@ Planning takes O(n log² n) time at worst, and doesn't recurse, so a tree can be
 
 **Only tested:**
 - Speed. test/large.stet plans six shapes of a million nodes, with and without a budget, two more in which nearly every step writes, and two that work in place. Quadratic work wouldn't get through those. The bound of O(n log² n) isn't proved, and the seconds and megabytes above were measured by hand.
-- That a program which says `must not panic` and `must terminate` can use the package. Stet proves those afresh for each program, and slow/importer.sh releases one that makes every call. That takes over a minute, so the gate doesn't run it. Run it from this folder after any change to the code or its claims.
+- That a program which says `must not panic` and `must terminate` can use the package. Stet proves those afresh for each program, and slow/importer.sh tries to release one that makes every call. Today it fails on the two budgeted calls, as said above. It takes over a minute, so the gate doesn't run it. Run it from this folder after any change to the code or its claims.
 - That a tree with no marks is planned just as it was before nodes could be marked. The earlier tests still pin those plans. Its speed was compared by hand, and is within a few percent.
 - The wording of the errors, and the demo.
 
