@@ -35,3 +35,28 @@ Each of these was seen. They come from gaps that the project names, or from rule
 - **Refusals.** Each kind of bad tree and bad order was refused for the right reason. A caller can't edit a `Tree`, or give a node a negative size or scratch space.
 - **Speed.** Twelve more shapes of a million nodes, also marked and with shuffled numbers, took at most 3.3 s and 542 MB. Four million took at most 10.3 s.
 - **Examples.** README.md's three and the demo print what they say.
+
+## 2027-01-07, a second review, of 060cdbd, with stet 20270105-b000e3838
+No new bug was found, and no plan was wrong. The bug above is still there, and the five questions above are still open.
+
+### Bug, still open: a program that plans within a budget can't be released
+**Input.** As above: README.md's example under "Planning within a budget", in a new program. Run `stet release` with `STET_CACHE` set to an empty folder.
+
+**The right answer** is a release, for the reasons above.
+
+**What it did.** It failed on the same claim, src/proofs/spill_rules.stet:194, in all three tries: as it is, with `STET_JOBS=2` against 588b96e, and with `must not panic` and `must terminate` added. `stet prove deps` passes in that program, and the release still fails afterward.
+
+Two things are new, and either could make the bug look fixed when it isn't:
+- **slow/importer.sh didn't show it.** It passed all three times on clean clones, twice with an empty cache, and one of those was at 588b96e. The review above saw it fail, and README.md says that it does. I don't know why the runs differ.
+- **A cache can hide it.** Given the cache that slow/importer.sh leaves, the same example releases in a second. So check a fix with README.md's example and an empty cache.
+
+### For the owner to decide
+- **Question 4 above covers nodes too.** `Node { size, scratch, parent } = node` runs against 7218053, and is now refused until it ends with `..`. The ticket says that programs which describe their nodes as before need no change.
+
+### What was tried
+- **Following plans on real data.** A Python program kept each result as bytes, and made every write, read, overwrite, trim and free that a plan listed. That was on 1,200 trees of 81 to 3,000 nodes, from chains to stars, half of them with marks, and each at four budgets. Every input arrived intact, every figure matched, and no budget was exceeded. The peaks, the branch-at-a-time orders, the orders chosen within a budget and the amounts written also matched a new model.
+- **Kinds of build.** A release, a plain build and a development build gave the same output on all those trees. No JavaScript or Wasm build was run.
+- **No marks (rule 12 of NOTES.md).** On the 600 unmarked trees, every call gave the same answer as 7218053. Releases of both were timed on eight shapes of 10, 1,000 and a million nodes. The times were noisy, from 18% less to 22% more, and the two shapes that had slowed most ran under 1% more instructions, at 100,000 nodes. A million nodes take up to about 50 MB more than they did, and at most 548 MB.
+- **Saved work.** Nodes and both kinds of plan that a caller saved against 7218053, as JSON or as bytes, read back unchanged. A negative scratch space in JSON is refused, and a caller can't save a `Tree` as JSON to get around its checks.
+- **Refusals at a million nodes.** Three kinds of cycle, an unknown parent, too large a total, each kind of bad order and a negative budget were each refused for the right reason, in at most about 0.1 s.
+- **Other callers.** One that says `must not panic` and `must terminate`, takes its sizes from outside and makes every call but the two budgeted ones releases with an empty cache. Sixty-four tasks that plan one tree at once get the same plans as they do in turn. The package's own `stet release` passes.
