@@ -1,0 +1,51 @@
+# For scripts that release programs which use the package. They start in the package's folder.
+#
+# Stet proves the package's claims afresh for each program, and that can fail even though the
+# package's own proofs pass.
+
+work=$(mktemp -d)
+trap 'rm -rf "$work"' EXIT
+
+# Adds the package in a folder to an empty program, which each caller starts as a copy of.
+add_package() {
+  stet new "$work/empty" tool empty > /dev/null
+  (cd "$work/empty" && stet add "$1" vendor/leastmem > /dev/null)
+}
+
+# Prints the first example after a heading in README.md.
+readme_example() {
+  awk -v heading="$1" '
+    in_code && $0 == "```" { exit }
+    in_code { print }
+    $0 == heading { in_section = 1 }
+    in_section && $0 == "```stet" { in_code = 1 }
+  ' README.md
+}
+
+# Takes a program's name and what it should print, and reads the program from its input. It releases
+# that as a machine that has never built it would, and runs it. Any cache could hide a failure, even
+# one that `stet add` left.
+expect_release() (
+  echo "releasing $1"
+  rm -rf "$work/caller" "$work/cache"
+  cp -R "$work/empty" "$work/caller"
+  mkdir "$work/cache"
+  cd "$work/caller"
+  cat > src/main.stet
+  STET_CACHE="$work/cache" stet release --quiet
+
+  out/main > "$work/printed"
+  printf '%s\n' "$2" | diff - "$work/printed"
+)
+
+budget_example() { readme_example '## Planning within a budget'; }
+budget_example_prints='peak 10, with 4 written
+run 1 using 9, then free []
+write 1 of 1
+run 3 using 10, then free []
+write 3 of 3
+run 4 using 10, then free []
+read 3 of 3
+run 2 using 10, then free [3, 4]
+read 1 of 1
+run 0 using 6, then free [1, 2]'
