@@ -1,17 +1,65 @@
 #!/bin/sh
-# Adds the package to a new program that may neither panic nor loop forever, and releases it. Stet
-# proves the package's code afresh there, which can fail even though the package's own proofs pass.
+# Adds the package to new programs, and releases each with an empty cache. They're README.md's
+# examples, each budgeted call alone, and one that makes every call and may neither panic nor loop
+# forever.
 set -eu
+. test/helpers/callers.sh
 
-package=$PWD
-work=$(mktemp -d)
-trap 'rm -rf "$work"' EXIT
+add_package "$PWD"
 
-stet new "$work/caller" tool empty > /dev/null
-cd "$work/caller"
-stet add "$package" vendor/leastmem > /dev/null
+if [ "$(grep -c '^```stet$' README.md)" != 3 ]; then
+  echo "README.md has an example that this script doesn't release." >&2
+  exit 1
+fi
 
-cat > src/main.stet <<'END'
+readme_example '# leastmem' | expect_release "the first example" '24, down from 30
+run 3 using 20, then free []
+run 2 using 24, then free [3]
+run 6 using 19, then free []
+run 5 using 23, then free [6]
+run 1 using 10, then free [2]
+run 4 using 18, then free [5]
+run 0 using 18, then free [1, 4]'
+
+readme_example '## Working in place' | expect_release "the in-place example" 'peak 200
+run 1, putting its result in new room
+run 2, putting its result in new room
+run 0, putting its result over 1
+trim 1 to 100, and keep it as 0
+free 2'
+
+budget_example | expect_release "the budget example" "$budget_example_prints"
+
+{ printf 'must not panic\nmust terminate\n\n'; budget_example; } |
+  expect_release "the budget example, with no panic or endless loop" "$budget_example_prints"
+
+expect_release "replay_within alone" 'peak 1, with 0 written' <<'END'
+import vendor/leastmem { Node, Tree, replay_within }
+
+fn main() {
+  plan = replay_within(Tree([Node { size: 1 }]), [0], 1)
+  Console.print("peak {plan.peak}, with {plan.written} written")
+}
+END
+
+expect_release "plan_within alone" 'runs [1, 0] using [4, 10], with 0 written
+0 overwrites 1
+the budget is too small, since node 0 needs 10' <<'END'
+import vendor/leastmem { Node, Tree, plan_within }
+
+fn main() {
+  tree = Tree([Node { size: 10, in_place: true }, Node { size: 4, parent: 0 }])
+  plan = plan_within(tree, 10)
+  Console.print("runs {plan.order()} using {plan.profile()}, with {plan.written} written")
+  for step in plan.steps {
+    if step.overwrites is some(input) { Console.print("{step.node} overwrites {input}") }
+  }
+
+  _ = plan_within(tree, 9) catch error { Console.print("{error}") }
+}
+END
+
+expect_release "every call" 'right' <<'END'
 must not panic
 must terminate
 
@@ -70,11 +118,8 @@ fn library_works(ids: [u8]) -> Bool {
     and ids.first_items(2).sum(id => Int(id)) == 3
 }
 
-fn main() -> u8 {
+fn main() {
   calls_work = plans_work() and refusals_work() and budgets_work() and marks_work()
-  if calls_work and library_works([1, 2]) { 0 } else { 1 }
+  Console.print(if calls_work and library_works([1, 2]) { "right" } else { "wrong" })
 }
 END
-
-stet release
-out/main
