@@ -5,6 +5,15 @@
 set -eu
 . test/helpers/callers.sh
 
+# This covers the proofs that none of the programs below needs, too.
+echo "proving the package"
+copy_package
+(
+  cd "$work/package"
+  STET_CACHE="$work/cache" stet prove --thorough --quiet
+  expect_no_long_search
+)
+
 add_package "$PWD"
 
 if [ "$(grep -c '^```stet$' README.md)" != 3 ]; then

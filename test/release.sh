@@ -6,8 +6,7 @@ set -eu
 
 # The package's `must` lines have `stet add` prove it all again, which alone takes a minute. So this
 # adds a copy with those turned off. The release still needs the same claims.
-mkdir "$work/package"
-cp -R ./*.stet src "$work/package"
+copy_package
 sed 's|^must |// must |' leastmem.stet > "$work/package/leastmem.stet"
 add_package "$work/package"
 

@@ -6,6 +6,12 @@
 work=$(mktemp -d)
 trap 'rm -rf "$work"' EXIT
 
+# Copies the package's sources, without any saved proofs, to $work/package.
+copy_package() {
+  mkdir "$work/package"
+  cp -R ./*.stet src tests "$work/package"
+}
+
 # Adds the package in a folder to an empty program, which each caller starts as a copy of.
 add_package() {
   stet new "$work/empty" tool empty > /dev/null
@@ -22,6 +28,16 @@ readme_example() {
   ' README.md
 }
 
+# Stet saves a proof that took a long search in proofs/found/, but `stet add` doesn't copy those.
+# Each caller has to search again, and the search that only just succeeds here can fail for another.
+expect_no_long_search() {
+  if [ -d proofs/found ]; then
+    echo "These proofs took a long search. Add steps, with comments so that pruning keeps them:" >&2
+    ls proofs/found >&2
+    return 1
+  fi
+}
+
 # Takes a program's name and what it should print, and reads the program from its input. It releases
 # that as a machine that has never built it would, and runs it. Any cache could hide a failure, even
 # one that `stet add` left.
@@ -33,6 +49,7 @@ expect_release() (
   cd "$work/caller"
   cat > src/main.stet
   STET_CACHE="$work/cache" stet release --quiet
+  expect_no_long_search
 
   out/main > "$work/printed"
   printf '%s\n' "$2" | diff - "$work/printed"
