@@ -9,14 +9,14 @@ import ./leastmem {
   plan_within, replay, replay_within,
 }
 import ./src/rules {
-  children_are_listed, children_of, held_after_a_step, is_branch_at_a_time, is_held,
+  children_are_listed, children_of, held_after, held_after_a_step, is_branch_at_a_time, is_held,
   is_largest_input, is_valid_order, memory_during, new_room, overwritten_by, result_is_covered,
   size_of_children, step_need,
 }
 import ./src/spill_rules {
-  amount_of, are_parts, disk_holds_what_is_due, due, due_from, dues, is_replay_within, is_waiting,
-  is_write_bound, left_waiting, makes_room, memory_within, no_more_is_written, replay_writes_least,
-  step_of_a_plan, sum_by_number, total_of, transfers_of_a_result, written_by,
+  amount_of, are_parts, disk_after, disk_holds_what_is_due, due, due_from, dues, is_replay_within,
+  is_waiting, is_write_bound, left_waiting, makes_room, memory_within, no_more_is_written,
+  replay_writes_least, step_of_a_plan, sum_by_number, total_of, transfers_of_a_result, written_by,
 }
 
 // No caller can find an order of their own that needs less memory.

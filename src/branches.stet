@@ -52,6 +52,9 @@ pub fn best_order(tree: Tree, budget: Int) -> List<Int> {
     invariant every id in tree.bottom_up[at..] { children[id] == tree.children[id] }
 
     proof positions(tree.nodes, tree.bottom_up)
+
+    // The node's children come before it, so they're already planned.
+    prove every child in tree.children[node] { tree.bottom_up[..at].has(child) }
     peak = plan_branch(tree, peaks, edit children[node], node, budget)
     peaks[node] = peak
   }

@@ -34,6 +34,13 @@ pub proof fn figures_are_followed(
 
   step_of_a_plan(tree, order, budget, plan, at)
   if at > 0 { step_of_a_plan(tree, order, budget, plan, at - 1) }
+
+  // The step runs one of the tree's nodes.
+  prove 0 <= order[at] < nodes.size by { dues(tree, order, at) }
+
+  // Each figure is what the order holds without a budget, less what's on disk.
+  prove before == held_after(nodes, order[..at]) - disk_after(plan.steps[..at])
+  prove step.during == memory_during(nodes, order, at) - disk_after(plan.steps[..at + 1])
   held_after_a_step(nodes, order, at)
   result_is_covered(nodes, step.node)
 }

@@ -181,6 +181,28 @@ pub proof fn steps_go_on(
       ))
 }
 
+// A step reads just what was written of the results that are due at it.
+proof fn reads_are_due(
+  tree: Tree,
+  order: [Int],
+  budget: Int,
+  at: Int,
+  step: BudgetedStep,
+  written: [Int],
+  on_disk: Int,
+) {
+  spec nodes = tree.nodes
+
+  require is_valid_order(nodes, order)
+  require is_step_within(nodes, order, budget, at, step, written, on_disk)
+
+  claim total_of(step.reads)
+    == due_from(nodes, order, written, at) - due_from(nodes, order, written, at + 1)
+
+  reads_add_up(children_of(nodes, order[at]), step.reads, written)
+  inputs_are_due(tree, order, written, at)
+}
+
 // What's on disk is all that was written of the results that are still to be used.
 pub proof fn disk_holds_what_is_due(tree: Tree, order: [Int], budget: Int, steps: [BudgetedStep]) {
   spec nodes = tree.nodes
@@ -200,8 +222,9 @@ pub proof fn disk_holds_what_is_due(tree: Tree, order: [Int], budget: Int, steps
     one_more_step(nodes, rest, step)
     disk_holds_what_is_due(tree, order, budget, rest)
     writes_are_added(nodes, order, rest.size, written_by(nodes, rest), step.writes, written)
-    reads_add_up(step.frees, step.reads, written)
-    inputs_are_due(tree, order, written, rest.size)
+
+    // What the step takes off the disk is what's no longer due after it.
+    reads_are_due(tree, order, budget, rest.size, step, written, disk_after(steps))
   }
 }
 
