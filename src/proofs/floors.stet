@@ -85,6 +85,7 @@ proof fn inherited_floor_fits(tree: Tree, floors: [Floor?], node: Int) {
     other_valleys_are_below(nodes, floors, node, id)
   }
 
+  // The valleys are no more than the node's inputs, which fit in an Int.
   room_for_a_step(tree, node)
 }
 

@@ -217,6 +217,8 @@ pub proof fn disk_holds_what_is_due(tree: Tree, order: [Int], budget: Int, steps
 
   if steps.last() is some(step) {
     spec rest = steps[..steps.size - 1]
+
+    // The induction adds the last step to the rest.
     prove steps == rest + [step]
     steps_go_on(nodes, order, budget, rest, step)
     one_more_step(nodes, rest, step)
