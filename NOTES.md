@@ -19,6 +19,7 @@ The ticket for working in place says that a marked step needs no new room for it
 11. No way of spilling writes less for the same order, and no branch-at-a-time order writes less than the plan that's chosen for a budget.
 12. A tree with no marks gets the same answers, as fast, as it did before nodes could be marked.
 13. Marking a node never raises the lowest peak or the least budget.
+14. A program that uses the package can be released, whichever calls it makes, on a machine that has never built it.
 
 ## Other rules
 - A running step holds its children's results, its own result and its scratch space at once, in every call. Room that its result shares with an input counts once.

@@ -161,15 +161,15 @@ Budgets:
 - Writing least is about the total amount, and not the number of writes or the disk peak.
 - When a list of nodes has several faults, they don't say which one `Tree` names.
 
-**Known to fail:** `stet release` refuses a program that calls `plan_within` or `replay_within`. Stet proves the package's claims afresh for each program, and can't find one of those proofs there (REVIEWS.md). `stet build` works, and programs that make only the other calls can be released.
-
 **Checked at run time:**
 - That a size isn't negative, as your code builds a `Node`.
 - That each planner's order is valid, and that the overall peak meets a lower bound (src/bound.stet). These two checks are proved never to fail, so they only guard against a fault in what the proofs suppose.
 
 **Only tested:**
 - Speed. test/large.stet plans six shapes of a million nodes, with and without a budget, two more in which nearly every step writes, and two that work in place. Quadratic work wouldn't get through those. The bound of O(n log² n) isn't proved, and the seconds and megabytes above were measured by hand.
-- That a program which says `must not panic` and `must terminate` can use the package. Stet proves those afresh for each program, and slow/importer.sh tries to release one that makes every call. Today it fails on the two budgeted calls, as said above. It takes over a minute, so the gate doesn't run it. Run it from this folder after any change to the code or its claims.
+- That a program which uses the package can be released, even if it says `must not panic` and `must terminate`. Stet proves the claims that a program needs afresh for each one, so these scripts make their releases with an empty cache. They also fail if a proof takes a long search, since another program could lose that one.
+  - test/release.sh releases the example under "Planning within a budget", in under a minute. To save time, it turns off the package's own two `must` lines.
+  - slow/importer.sh adds the package as it is. It releases each of the three examples, each budgeted call alone, and two programs that say both lines: the budget example, and one that makes every call. It takes about five minutes, so the gate doesn't run it. Run it from this folder after any change to the code, its claims or its proofs, including pruning them.
 - That a tree with no marks is planned just as it was before nodes could be marked. The earlier tests still pin those plans. Its speed was compared by hand, and is within a few percent.
 - The wording of the errors, and the demo.
 
