@@ -1,9 +1,7 @@
 # Notes
 
 ## Open questions about the spec
-The ticket for working in place says that a marked step needs no new room for its result. That can't be so in two cases, which it doesn't mention. Counting no room there would report less memory than the step uses, and refusing the tree would break rule 7, so:
-1. **What if a marked node's result is larger than its largest input?** It still overwrites that input, and its step needs new room for the difference. The caller has to be able to grow the input where it is, or else leave the node unmarked.
-2. **What if a marked node has no inputs?** The mark does nothing. Its step overwrites nothing, and needs room for its whole result.
+None.
 
 ## Rules that must always hold
 1. Every node runs once, after its children.
@@ -24,6 +22,8 @@ The ticket for working in place says that a marked step needs no new room for it
 ## Other rules
 - A running step holds its children's results, its own result and its scratch space at once, in every call. Room that its result shares with an input counts once.
 - A node is unmarked unless the caller marks it as working in place. A marked node's result takes the place of its largest input, or the lowest-numbered of those, however much of each was on disk.
+- A marked result that's larger than its largest input still overwrites it, and needs new room for just the difference.
+- A mark on a node with no inputs does nothing. Its step overwrites nothing, and needs room for its whole result.
 - Each step names the input that it overwrites, if any, and still lists it among those that it frees. Afterward the result is held at its own size.
 - A node names one parent, and a second root is refused.
 - A tree is refused if all its results together, plus its largest scratch space, exceed 2^63 - 1, even if its best plan would fit, and whatever is marked. A larger unit gets around that.

@@ -42,6 +42,8 @@ demo/main.stet draws both plans for this tree. Build it with `stet build demo/ma
 
 A `Plan` has its `steps` and its `peak`. `plan.order()` lists just the nodes, and `plan.profile()` just the memory during each step. A `Step` has the `node` to run, the nodes whose results it `frees` when it finishes, the memory in use `during` and `after` it, and the input that it `overwrites`, if it works in place.
 
+A pattern that takes a node or a step apart has to allow for added fields, by ending with `..`, as in `Step { node, frees, .. } = step`.
+
 To plan several computations together, give them a common root of size 0. All their results are then held to the end.
 
 ## Working in place
@@ -113,6 +115,7 @@ fn main() {
 
 A `BudgetedPlan` has all that a `Plan` has, and also the total `written` and its `disk_peak`: the most on disk at once, counted after a step's writes and before its reads. Its memory figures don't count what's on disk. Each `BudgetedStep` first makes its `writes`, then its `reads`, then runs, then frees. A write or a read is a `Transfer`, with a `node` and an `amount` that's never zero.
 - **Writes.** A step writes only if it would otherwise exceed the budget, and just enough to meet it. So you have to be able to write any whole number of a result's units, and more of it later. It takes first from the waiting result whose parent runs last, then from the lowest number, and moves on only when none of that result is left in memory. It never writes its own children's results.
+- **Blocks.** A write may be as small as one unit. If you want whole blocks, give the sizes, the scratch space and the budget in blocks.
 - **Reads.** A step reads back all that's on disk of its children's results, by number, which releases that disk space.
 - **Refusals.** A `BudgetError` has the `least` budget and the `node` that needs it, the lowest number if several do. Every budget from the least up gets a plan.
 
