@@ -173,7 +173,6 @@ Budgets:
 - That a program which uses the package can be released, even if it says `must not panic` and `must terminate`. Stet proves the claims that a program needs afresh for each one, so these scripts make their releases with an empty cache. They also fail if a proof takes a long search, since another program could lose that one.
   - test/release.sh releases the example under "Planning within a budget", in under a minute. To save time, it turns off the package's own two `must` lines.
   - slow/importer.sh adds the package as it is. It releases each of the three examples, each budgeted call alone, and two programs that say both lines: the budget example, and one that makes every call. It takes about five minutes, so the gate doesn't run it. Run it from this folder after any change to the code, its claims or its proofs, including pruning them.
-- That a tree with no marks is planned just as it was before nodes could be marked. The earlier tests still pin those plans. Its speed was compared by hand, and is within a few percent.
 - The wording of the errors, and the demo.
 
 In case a definition is wrong, the tests also compare the package with slow, plain versions of the rules (tests/model.tests): the overall plan on trees of up to 14 nodes, the branch-at-a-time plan on up to 100, its ties on 120, and refused orders on up to 40. tests/spill_model.tests does the same for budgets: replays on up to 24 nodes, the choice of order on 30, and every way of spilling on 8. The comparisons of plans run both with and without marks.
