@@ -18,7 +18,7 @@ test "the best choice of bottlenecks gives just the least peak" (
   seed: u64,
   count: samples.SmallCount,
 ) {
-  nodes = samples.random_nodes(seed, count, has_marks: each(false, true))
+  nodes = samples.with_and_without_marks(seed, count)
   ids = List.filled_by(count, id => Int(id))
   bounds =
     List.filled_by(1 << count, set => bound_for(nodes, ids.filter(id => ((set >> id) & 1) == 1)))

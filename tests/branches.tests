@@ -26,7 +26,7 @@ test "branches that tie run in the order of their numbers" {
 }
 
 test "no branch-at-a-time order peaks lower" (seed: u64, count: samples.SmallCount) {
-  nodes = samples.random_nodes(seed, count, has_marks: each(false, true))
+  nodes = samples.with_and_without_marks(seed, count)
   tree = Tree(nodes)
   plan = best_branch_plan(tree)
   model.expect_runs_as_reported(nodes, plan)
@@ -37,7 +37,7 @@ test "no branch-at-a-time order peaks lower" (seed: u64, count: samples.SmallCou
 }
 
 test "no branch-at-a-time order of a large tree peaks lower" (seed: u64) {
-  nodes = samples.random_nodes(seed, 100, has_marks: each(false, true))
+  nodes = samples.with_and_without_marks(seed, 100)
   tree = Tree(nodes)
   plan = best_branch_plan(tree)
   expect model.is_branch_at_a_time(nodes, plan.order())
@@ -67,7 +67,7 @@ test "the model's search by sets agrees with trying every branch order" (
   seed: u64,
   count: samples.SmallCount,
 ) {
-  nodes = samples.random_nodes(seed, count, has_marks: each(false, true))
+  nodes = samples.with_and_without_marks(seed, count)
   root = Tree(nodes).root
   peaks = model.branch_orders(nodes, root).map(order => model.peak_of(nodes, order))
   expect peaks.min() == model.least_branch_peak(nodes, root)

@@ -7,7 +7,7 @@ import ./samples { marked }
 import ./spill_model { transfers }
 
 test "every plan names the input that each step overwrites" {
-  tree = Tree(samples.tree_d())
+  tree = Tree(samples.sum_in_place())
   order = [3, 4, 1, 5, 6, 2, 0]
   overwritten: List<Int?> = [none, none, 3, none, none, 5, 1]
   for plan in [best_plan(tree), best_branch_plan(tree), replay(tree, order)] {
@@ -34,9 +34,9 @@ test "an input of no size can be overwritten" {
 }
 
 test "a step overwrites nothing if its node is unmarked, or has no inputs" {
-  plan = best_plan(Tree(marked(samples.tree_a(), [3, 6])))
+  plan = best_plan(Tree(marked(samples.uneven_hourglasses(), [3, 6])))
   expect plan.steps.all(step => step.overwrites is none)
-  expect plan == best_plan(Tree(samples.tree_a()))
+  expect plan == best_plan(Tree(samples.uneven_hourglasses()))
 }
 
 test "a marked step holds just its inputs and its scratch space" {
@@ -86,7 +86,7 @@ test "a mark can change which branch runs first" {
 }
 
 test "marked branches are still interleaved if that pays" {
-  tree = Tree(marked(samples.tree_a(), [2, 5]))
+  tree = Tree(marked(samples.uneven_hourglasses(), [2, 5]))
   plan = best_branch_plan(tree)
   expect plan.order() == [3, 2, 1, 6, 5, 4, 0] and plan.profile() == [20, 23, 9, 26, 29, 18, 18]
   expect plan.steps.map(step => step.overwrites) == [none, 3, none, none, 6, none, none]
@@ -95,7 +95,7 @@ test "marked branches are still interleaved if that pays" {
 }
 
 test "what's on disk of an input is read back before it's overwritten" {
-  tree = Tree(samples.tree_d())
+  tree = Tree(samples.sum_in_place())
   plan = plan_within(tree, 200)
   expect transfers(plan) == ["6 writes 100 of 1", "0 reads 100 of 1"]
   expect plan.profile() == [100, 200, 200, 200, 200, 200, 200]
@@ -107,7 +107,7 @@ test "what's on disk of an input is read back before it's overwritten" {
 }
 
 test "a sum in place needs a budget of just its two inputs" {
-  tree = Tree(samples.tree_d())
+  tree = Tree(samples.sum_in_place())
   expect best_plan(tree).peak == 300 and best_branch_plan(tree).peak == 300
   expect transfers(plan_within(tree, 300)).is_empty() and least_budget(tree) == 200
   expect plan_within(tree, 199) fails BudgetError { least: 200, node: 0 }
@@ -121,7 +121,7 @@ test "the limit on sizes counts a marked result like any other" {
 }
 
 test "marking a node never raises the lowest peak or the least budget" (seed: u64) {
-  tree = Tree(samples.random_nodes(seed, 20, has_marks: each(false, true)))
+  tree = Tree(samples.with_and_without_marks(seed, 20))
   for id in 0..tree.nodes.size {
     with_mark = Tree(marked(tree.nodes, [id]))
     expect best_plan(with_mark).peak <= best_plan(tree).peak

@@ -45,7 +45,7 @@ fn expect_best(nodes: [Node]) -> Bool {
 }
 
 test "no order of a small tree peaks lower" (seed: u64, count: samples.SmallCount) {
-  _ = expect_best(samples.random_nodes(seed, count, has_marks: each(false, true)))
+  _ = expect_best(samples.with_and_without_marks(seed, count))
 }
 
 test "no order peaks lower in larger trees, of which many need interleaving" {
@@ -59,14 +59,14 @@ test "no order peaks lower in larger trees, of which many need interleaving" {
 }
 
 test "the model's search agrees with trying every order" (seed: u64) {
-  nodes = samples.random_nodes(seed, 5, has_marks: each(false, true))
+  nodes = samples.with_and_without_marks(seed, 5)
   valid = model.permutations(5).filter(order => model.is_valid(nodes, order))
   expect valid.map(order => model.peak_of(nodes, order)).min() == model.least_peak(nodes)
 }
 
 // These are too large to search, so this relies on best_plan's own check against its lower bound.
 test "the bottlenecks of a large tree show that its plan is best" (seed: u64, extra: u8) {
-  nodes = samples.random_nodes(seed, 50 + Int(extra), has_marks: each(false, true))
+  nodes = samples.with_and_without_marks(seed, 50 + Int(extra))
   model.expect_runs_as_reported(nodes, best_plan(Tree(nodes)))
 }
 
@@ -89,7 +89,5 @@ test "ties and zeros: every shape of five nodes, with every choice of three size
 }
 
 test "any tree can be scaled up to the limit" (seed: u64, count: samples.SmallCount) {
-  _ = expect_best(
-    samples.scaled_to_the_limit(samples.random_nodes(seed, count, has_marks: each(false, true)))
-  )
+  _ = expect_best(samples.at_the_limit(seed, count))
 }

@@ -6,19 +6,19 @@ import ./samples
 import ./spill_model { transfers }
 
 test "nothing is interleaved or written if the branch-at-a-time plan fits" {
-  plan = plan_within(Tree(samples.tree_a()), each(30, Int.max_value()))
+  plan = plan_within(Tree(samples.uneven_hourglasses()), each(30, Int.max_value()))
   expect plan.order() == [3, 2, 1, 6, 5, 4, 0] and plan.peak == 30
   expect transfers(plan).is_empty() and plan.written == 0 and plan.disk_peak == 0
 }
 
 test "nothing is written if the overall plan fits" {
-  plan = plan_within(Tree(samples.tree_a()), each(29, 24))
+  plan = plan_within(Tree(samples.uneven_hourglasses()), each(29, 24))
   expect plan.order() == [3, 2, 6, 5, 1, 4, 0] and plan.peak == 24
   expect transfers(plan).is_empty() and plan.written == 0 and plan.disk_peak == 0
 }
 
 test "a branch's peak counts as no more than the budget" {
-  tree = Tree(samples.tree_b())
+  tree = Tree(samples.hungry_leaves())
   plan = plan_within(tree, 10)
   expect plan.order() == [1, 3, 4, 2, 0]
   expect transfers(plan)
@@ -42,10 +42,10 @@ test "some other interleaved order may write less still" {
 }
 
 test "a budget below the least is refused" {
-  expect plan_within(Tree(samples.tree_b()), each(9, 0, -1, Int.min_value())) fails BudgetError {
-    least: 10,
-    node: 2,
-  }
+  expect plan_within(
+    Tree(samples.hungry_leaves()),
+    each(9, 0, -1, Int.min_value()),
+  ) fails BudgetError { least: 10, node: 2 }
 }
 
 test "a tree that needs nothing is planned within nothing" {
@@ -85,7 +85,7 @@ test "the order that writes less is chosen, or the branch-at-a-time one if they 
 }
 
 test "no branch-at-a-time order writes less" (seed: u64, count: samples.SmallCount) {
-  tree = Tree(samples.random_nodes(seed, count, has_marks: each(false, true)))
+  tree = Tree(samples.with_and_without_marks(seed, count))
   least = least_budget(tree)
   for budget in [least, (least + best_plan(tree).peak) / 2] {
     written = plan_within(tree, budget).written
@@ -96,8 +96,6 @@ test "no branch-at-a-time order writes less" (seed: u64, count: samples.SmallCou
 }
 
 test "a plan can be scaled up to the limit" (seed: u64, count: samples.SmallCount) {
-  tree = Tree(
-    samples.scaled_to_the_limit(samples.random_nodes(seed, count, has_marks: each(false, true)))
-  )
+  tree = Tree(samples.at_the_limit(seed, count))
   for budget in [least_budget(tree), Int.max_value()] { _ = expect_chosen(tree, budget) }
 }

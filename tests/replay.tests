@@ -68,7 +68,7 @@ test "a long order with several faults is refused for the first" (seed: u64) {
 }
 
 test "just the valid orders are replayed, and each runs as reported" (seed: u64) {
-  nodes = samples.random_nodes(seed, 5, has_marks: each(false, true))
+  nodes = samples.with_and_without_marks(seed, 5)
   tree = Tree(nodes)
   for order in model.permutations(5) {
     plan = replay(tree, order) catch _ {

@@ -6,7 +6,7 @@ import ./samples
 import ./spill_model { transfers }
 
 test "a result is written in pieces, and read back at once" {
-  plan = replay_within(Tree(samples.tree_a()), [3, 2, 1, 6, 5, 4, 0], 24)
+  plan = replay_within(Tree(samples.uneven_hourglasses()), [3, 2, 1, 6, 5, 4, 0], 24)
   expect transfers(plan) == ["6 writes 2 of 1", "5 writes 4 of 1", "0 reads 6 of 1"]
   expect plan.order() == [3, 2, 1, 6, 5, 4, 0]
   expect plan.profile() == [20, 24, 9, 24, 24, 12, 18]
@@ -15,7 +15,7 @@ test "a result is written in pieces, and read back at once" {
 }
 
 test "the disk peak is counted after a step's writes and before its reads" {
-  plan = replay_within(Tree(samples.tree_a()), [3, 6, 2, 5, 1, 4, 0], 24)
+  plan = replay_within(Tree(samples.uneven_hourglasses()), [3, 6, 2, 5, 1, 4, 0], 24)
   expect transfers(plan)
     == ["6 writes 14 of 3", "2 writes 18 of 6", "2 reads 14 of 3", "5 reads 18 of 6"]
   expect plan.profile() == [20, 24, 24, 23, 10, 18, 18]
@@ -23,7 +23,7 @@ test "the disk peak is counted after a step's writes and before its reads" {
 }
 
 test "the result whose parent runs last is written first, and then the lowest number" {
-  plan = replay_within(Tree(samples.tree_c()), [2, 1, 4, 5, 3, 0], 12)
+  plan = replay_within(Tree(samples.three_waiting()), [2, 1, 4, 5, 3, 0], 12)
   expect transfers(plan) == [
     "5 writes 3 of 1", "5 writes 2 of 2", "5 writes 1 of 4", "3 reads 1 of 4", "0 reads 3 of 1",
     "0 reads 2 of 2",
@@ -34,7 +34,7 @@ test "the result whose parent runs last is written first, and then the lowest nu
 }
 
 test "reading a result back releases its disk space" {
-  plan = replay_within(Tree(samples.tree_b()), [3, 4, 2, 1, 0], 10)
+  plan = replay_within(Tree(samples.hungry_leaves()), [3, 4, 2, 1, 0], 10)
   expect transfers(plan)
     == ["4 writes 3 of 3", "2 reads 3 of 3", "1 writes 3 of 2", "0 reads 3 of 2"]
   expect plan.profile() == [10, 10, 10, 10, 6]
@@ -42,7 +42,7 @@ test "reading a result back releases its disk space" {
 }
 
 test "a budget below the least is refused, but an invalid order is refused first" {
-  tree = Tree(samples.tree_b())
+  tree = Tree(samples.hungry_leaves())
   budget = each(9, 0, -1, Int.min_value())
   expect replay_within(tree, [3, 4, 2, 1, 0], budget) fails BudgetError { least: 10, node: 2 }
   expect replay_within(tree, [3, 2, 4, 1, 0], budget) fails OrderError.before_child(2, 4)
@@ -50,7 +50,7 @@ test "a budget below the least is refused, but an invalid order is refused first
 }
 
 test "any order is replayed just as the rules say" (seed: u64, count: samples.SmallCount) {
-  tree = Tree(samples.random_nodes(seed, 3 * count, has_marks: each(false, true)))
+  tree = Tree(samples.with_and_without_marks(seed, 3 * count))
   order = samples.random_order(seed, tree.nodes)
   least = least_budget(tree)
   peak = replay(tree, order).peak
@@ -86,9 +86,7 @@ test "no way of spilling writes less for the same order" {
 }
 
 test "a replay can be scaled up to the limit" (seed: u64, count: samples.SmallCount) {
-  tree = Tree(
-    samples.scaled_to_the_limit(samples.random_nodes(seed, count, has_marks: each(false, true)))
-  )
+  tree = Tree(samples.at_the_limit(seed, count))
   plan = replay_within(tree, samples.random_order(seed, tree.nodes), least_budget(tree))
   spill_model.expect_runs_as_reported(tree.nodes, plan, least_budget(tree))
 }

@@ -17,8 +17,9 @@ pub fn hourglasses() -> List<Node> {
   ]
 }
 
-// The tree in README.md. Its peak is 30 one branch at a time, and 24 interleaved.
-pub fn tree_a() -> List<Node> {
+// README.md's first example. Its branches don't tie, and its peak is 30 one branch at a time, and
+// 24 interleaved.
+pub fn uneven_hourglasses() -> List<Node> {
   [
     Node { size: 1 },
     Node { size: 8, parent: 0 },
@@ -30,8 +31,9 @@ pub fn tree_a() -> List<Node> {
   ]
 }
 
-// Within its least budget, the order with the lowest peak isn't the one that writes least.
-pub fn tree_b() -> List<Node> {
+// README.md's budget example. Each leaf needs all or nearly all of the least budget, and within
+// that, the order with the lowest peak isn't the one that writes least.
+pub fn hungry_leaves() -> List<Node> {
   [
     Node { size: 1 },
     Node { size: 1, scratch: 8, parent: 0 },
@@ -42,7 +44,7 @@ pub fn tree_b() -> List<Node> {
 }
 
 // Three results, with two parents between them, can be waiting when node 5 needs the room.
-pub fn tree_c() -> List<Node> {
+pub fn three_waiting() -> List<Node> {
   [
     Node { size: 1 },
     Node { size: 3, parent: 0 },
@@ -54,7 +56,7 @@ pub fn tree_c() -> List<Node> {
 }
 
 // The sum (a + b) + (c + d), in which each addition works in place.
-pub fn tree_d() -> List<Node> {
+pub fn sum_in_place() -> List<Node> {
   parents: List<Int?> = [none, 0, 0, 1, 1, 2, 2]
   marked(parents.map(parent => Node { size: 100, parent }), [0, 1, 2])
 }
@@ -95,6 +97,20 @@ pub fn random_nodes(seed: u64, count: Int, has_marks: Bool = false) -> List<Node
   nodes
 }
 
+// Has the calling test run twice, on a random tree with no marks and on the same one with some.
+// Each call doubles the runs, so a test that loops over seeds calls random_nodes instead.
+pub fn with_and_without_marks(seed: u64, count: Int) -> List<Node> {
+  random_nodes(seed, count, has_marks: each(false, true))
+}
+
+// The same two trees, in the smallest unit that keeps their total within an Int.
+pub fn at_the_limit(seed: u64, count: Int) -> List<Node> {
+  nodes = with_and_without_marks(seed, count)
+  total = nodes.sum(node => node.size) + (nodes.map(node => node.scratch).max() else 0)
+  unit = Int.max_value() / max(total, 1)
+  nodes.map(node => Node { ..node, size: node.size * unit, scratch: node.scratch * unit })
+}
+
 // Picking the magnitude first makes the steep hills and deep valleys that reward interleaving.
 fn random_amount(edit rng: random.Rng, bits: Int) -> Int {
   magnitude = rng.below(bits + 1)
@@ -113,11 +129,4 @@ pub fn random_order(seed: u64, nodes: [Node]) -> List<Int> {
   }
 
   order
-}
-
-// The same tree, in the smallest unit that keeps its total within an Int.
-pub fn scaled_to_the_limit(nodes: [Node]) -> List<Node> {
-  total = nodes.sum(node => node.size) + (nodes.map(node => node.scratch).max() else 0)
-  unit = Int.max_value() / max(total, 1)
-  nodes.map(node => Node { ..node, size: node.size * unit, scratch: node.scratch * unit })
 }
