@@ -106,6 +106,39 @@ test "what's on disk of an input is read back before it's overwritten" {
   expect roomier.profile() == [100, 200, 200, 200, 250, 250, 200]
 }
 
+test "a result can outgrow an input that was on disk" {
+  tree = Tree([
+    Node { size: 10, in_place: true },
+    Node { size: 4, parent: 0 },
+    Node { size: 1, scratch: 10, parent: 0 },
+  ])
+
+  plan = replay_within(tree, [1, 2, 0], 11)
+  expect transfers(plan) == ["2 writes 4 of 1", "0 reads 4 of 1"]
+  expect plan.steps[2].overwrites == 1 and plan.steps[2].after == 10
+  expect plan.profile() == [4, 11, 11]
+
+  // Node 2 needs as much, but the lowest number is named.
+  expect replay_within(tree, [1, 2, 0], 10) fails BudgetError { least: 11, node: 0 }
+}
+
+test "a mark can make a plan write more, though it lowers the least budget" {
+  nodes = [
+    Node { size: 0 },
+    Node { size: 6, scratch: 11, parent: 0 },
+    Node { size: 6, scratch: 1, parent: 0 },
+    Node { size: 5, scratch: 11, parent: 2 },
+    Node { size: 3, scratch: 15, parent: 3 },
+  ]
+
+  expect plan_within(Tree(nodes), 19).written == 3 and least_budget(Tree(nodes)) == 19
+
+  tree = Tree(marked(nodes, [3]))
+  plan = plan_within(tree, 19)
+  expect plan.order() == [4, 3, 2, 1, 0] and plan.written == 4
+  expect least_budget(tree) == 18
+}
+
 test "a sum in place needs a budget of just its two inputs" {
   tree = Tree(samples.sum_in_place())
   expect best_plan(tree).peak == 300 and best_branch_plan(tree).peak == 300

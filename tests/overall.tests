@@ -91,3 +91,13 @@ test "ties and zeros: every shape of five nodes, with every choice of three size
 test "any tree can be scaled up to the limit" (seed: u64, count: samples.SmallCount) {
   _ = expect_best(samples.at_the_limit(seed, count))
 }
+
+test "two computations can be planned together, under a root of size 0" {
+  tree =
+    Tree([Node { size: 0 }, Node { size: 5, parent: 0 }, Node { size: 2, scratch: 6, parent: 0 }])
+  for plan in [best_plan(tree), best_branch_plan(tree)] {
+    expect plan.order() == [2, 1, 0] and plan.profile() == [8, 7, 7]
+    expect plan.steps.map(step => step.after) == [2, 7, 0]
+    expect plan.steps.map(step => step.frees) == [[], [], [1, 2]]
+  }
+}

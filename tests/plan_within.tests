@@ -28,6 +28,29 @@ test "a branch's peak counts as no more than the budget" {
   expect best_plan(tree).order() == [3, 4, 2, 1, 0] and best_branch_plan(tree) == best_plan(tree)
 }
 
+fn in_blocks_of_ten() -> Tree {
+  Tree(samples.hungry_leaves()
+    .map(node => Node { ..node, size: 10 * node.size, scratch: 10 * node.scratch }))
+}
+
+test "only whole blocks are written if the tree and the budget are in whole blocks" {
+  plan = plan_within(in_blocks_of_ten(), 100)
+  expect plan.order() == [1, 3, 4, 2, 0] and plan.written == 40
+  expect transfers(plan)
+    == ["3 writes 10 of 1", "4 writes 30 of 3", "2 reads 30 of 3", "0 reads 10 of 1"]
+}
+
+test "a budget that isn't whole blocks has parts of blocks written" {
+  plan = plan_within(in_blocks_of_ten(), 101)
+  expect plan.order() == [1, 3, 4, 2, 0]
+  expect transfers(plan) == [
+    "3 writes 9 of 1", "4 writes 1 of 1", "4 writes 29 of 3", "2 reads 29 of 3", "0 reads 10 of 1",
+  ]
+
+  expect plan.profile() == [90, 101, 101, 100, 60]
+  expect plan.written == 39 and plan.disk_peak == 39
+}
+
 test "some other interleaved order may write less still" {
   tree = Tree([
     Node { size: 2 },
@@ -39,6 +62,36 @@ test "some other interleaved order may write less still" {
 
   expect plan_within(tree, 11).written == 4
   expect replay_within(tree, [4, 2, 3, 1, 0], 11).written == 3
+}
+
+// A chain of 100 nodes under node 1, numbered up from its leaf. The node at each place has a size
+// of 100 + place, and its step needs 100,000 - place.
+fn tight_chain(leaf: Int) -> List<Node> {
+  List.filled_by(100, place => {
+    size = 100 + place
+    input = if place == 0 { 0 } else { size - 1 }
+    parent = if place == 99 { 1 } else { leaf + place + 1 }
+    Node { size, scratch: 100_000 - place - input - size, parent }
+  })
+}
+
+// README.md warns of this tree. Node 2's two branches have to be interleaved, or one's 50,000 would
+// be written. But the overall order then interleaves the chains too, and they take turns on disk.
+test "another order can write nearly 100 times less" {
+  top: List<Node> = [Node { size: 0 }, Node { size: 0, parent: 0 }, Node { size: 0, parent: 0 }]
+  tree = Tree(
+    top + tight_chain(3) + tight_chain(103) + [
+      Node { size: 1, scratch: 99_999, parent: 205 },
+      Node { size: 1, scratch: 99_999, parent: 206 },
+      Node { size: 50_000, parent: 2 },
+      Node { size: 50_000, parent: 2 },
+    ]
+  )
+
+  expect plan_within(tree, 100_000).written == 19_803
+
+  chains_in_turn = List.filled_by(200, at => 3 + at) + [1, 203, 204, 205, 206, 2, 0]
+  expect replay_within(tree, chains_in_turn, 100_000).written == 201
 }
 
 test "a budget below the least is refused" {

@@ -33,6 +33,19 @@ test "the result whose parent runs last is written first, and then the lowest nu
   expect plan.written == 6 and plan.disk_peak == 6
 }
 
+test "a waiting result of size 0 is passed over" {
+  tree = Tree([
+    Node { size: 1 },
+    Node { size: 0, parent: 0 },
+    Node { size: 3, parent: 0 },
+    Node { size: 1, scratch: 5, parent: 0 },
+  ])
+
+  plan = replay_within(tree, [1, 2, 3, 0], 6)
+  expect transfers(plan) == ["3 writes 3 of 2", "0 reads 3 of 2"]
+  expect plan.profile() == [0, 3, 6, 5]
+}
+
 test "reading a result back releases its disk space" {
   plan = replay_within(Tree(samples.hungry_leaves()), [3, 4, 2, 1, 0], 10)
   expect transfers(plan)
