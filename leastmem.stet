@@ -13,7 +13,7 @@ import ./src/liu
 import ./src/plan
 import ./src/rules {
   is_branch_at_a_time, is_branch_lower_bound, is_enough, is_least_budget, is_lower_bound,
-  is_valid_order, max_int, runs_branches_in_turn, runs_branches_in_turn_within,
+  is_valid_order, runs_branches_in_turn, runs_branches_in_turn_within,
 }
 import ./src/spill
 import ./src/spill_rules { is_branch_write_bound, is_replay_within, is_write_bound }
@@ -53,7 +53,7 @@ pub fn best_branch_plan(tree: Tree) -> Plan {
   claim never panics
   claim terminates
 
-  replay_own(tree, branches.best_order(tree, max_int))
+  replay_own(tree, branches.best_order(tree, budget: none))
 }
 
 // Returns the plan with the lowest peak of all. It interleaves branches only if that lowers the

@@ -1,19 +1,24 @@
 // Why no order that finishes one branch at a time peaks lower than the planner's.
 //
 // In any such order, a branch runs on top of results that don't change, and needs at least its
-// planned peak above those. In the planner's order it needs no more, unless a budget capped it.
+// capped peak above those. In the planner's order it needs no more, unless that's the budget.
 
 part of branches
 
-spec fn are_planned(nodes: [Node], children: [List<Int>], peaks: [Int], budget: Int) -> Bool {
-  are_children(nodes, children) and peaks.size == nodes.size and every id in 0..nodes.size {
-    is_planned(nodes, peaks, children[id], id, peaks[id], budget)
+spec fn are_planned(
+  nodes: [Node],
+  children: [List<Int>],
+  capped_peaks: [Int],
+  budget: Int?,
+) -> Bool {
+  are_children(nodes, children) and capped_peaks.size == nodes.size and every id in 0..nodes.size {
+    is_planned(nodes, capped_peaks, children[id], id, capped_peaks[id], budget)
   }
 }
 
-// The memory in use if a branch reaches just its planned peak.
-spec fn summit(nodes: [Node], peaks: [Int], order: [Int], top: Int) -> Int {
-  memory_after(nodes, order, top) + drop_of(nodes, peaks, top)
+// The memory in use if a branch reaches just its capped peak.
+spec fn summit(nodes: [Node], capped_peaks: [Int], order: [Int], top: Int) -> Int {
+  memory_after(nodes, order, top) + drop_of(nodes, capped_peaks, top)
 }
 
 // The results of a node's children, up to the one that runs at a position.
@@ -123,19 +128,19 @@ spec fn last_to_run(order: [Int], list: [Int], end: Int) -> Int {
   if position(order, list[end]) > position(order, list[other]) { end } else { other }
 }
 
-// Say that a child sets its parent's peak. Of that child and those listed before it, the last to
-// run has all their results under it, and drops at least as far. So it needs at least as much.
+// Say that a child sets its parent's capped peak. Of that child and those listed before it, the
+// last to run has all their results under it, and drops at least as far. So it needs as much.
 proof fn summit_is_reached(
   tree: Tree,
   children: [List<Int>],
-  peaks: [Int],
+  capped_peaks: [Int],
   order: [Int],
   top: Int,
-  budget: Int,
+  budget: Int?,
 ) {
   spec nodes = tree.nodes
 
-  require are_planned(nodes, children, peaks, budget),
+  require are_planned(nodes, children, capped_peaks, budget),
     is_valid_order(nodes, order),
     is_nested(nodes, order)
   require 0 <= top < nodes.size
@@ -143,20 +148,22 @@ proof fn summit_is_reached(
 
   claim any at in 0..order.size {
     is_in_branch(nodes, order[at], top)
-      and memory_during(nodes, order, at) >= summit(nodes, peaks, order, top)
+      and memory_during(nodes, order, at) >= summit(nodes, capped_peaks, order, top)
   }
 
   positions(nodes, order)
   spec list = children[top]
-  prove lists_children(nodes, list, top) and is_planned(nodes, peaks, list, top, peaks[top], budget)
-  if range_list(0, list.size).first_where(at => need(nodes, peaks, list, at) >= peaks[top])
+  prove lists_children(nodes, list, top)
+    and is_planned(nodes, capped_peaks, list, top, capped_peaks[top], budget)
+  if range_list(0, list.size)
+        .first_where(at => need(nodes, capped_peaks, list, at) >= capped_peaks[top])
       is some(end) {
     spec child = list[last_to_run(order, list, end)]
     size_by_number(nodes, list[..end + 1])
     prove size_of(nodes, list[..end + 1]) <= inputs_by(nodes, order, top, position(order, child))
     memory_after_a_child(tree, order, child, top)
-    prove summit(nodes, peaks, order, child) >= summit(nodes, peaks, order, top)
-    summit_is_reached(tree, children, peaks, order, child, budget)
+    prove summit(nodes, capped_peaks, order, child) >= summit(nodes, capped_peaks, order, top)
+    summit_is_reached(tree, children, capped_peaks, order, child, budget)
     prove every id in order {
       if is_in_branch(nodes, id, child) { is_in_branch(nodes, id, top) }
     } by {
@@ -172,32 +179,33 @@ proof fn summit_is_reached(
 proof fn summit_is_not_passed(
   tree: Tree,
   children: [List<Int>],
-  peaks: [Int],
+  capped_peaks: [Int],
   order: [Int],
   node: Int,
   top: Int,
-  budget: Int,
+  budget: Int?,
 ) {
   spec nodes = tree.nodes
 
-  require are_planned(nodes, children, peaks, budget),
+  require are_planned(nodes, children, capped_peaks, budget),
     is_valid_order(nodes, order),
     is_nested(nodes, order)
   require keeps_sibling_order(children, order), is_in_branch(nodes, node, top)
-  require 0 <= top < nodes.size, not is_capped(peaks[top], budget)
+  require 0 <= top < nodes.size, not is_capped(capped_peaks[top], budget)
   decreases order.size - position(order, node)
 
-  claim memory_during(nodes, order, position(order, node)) <= summit(nodes, peaks, order, node)
-  claim summit(nodes, peaks, order, node) <= summit(nodes, peaks, order, top)
-  claim 0 <= node < nodes.size and peaks[node] <= peaks[top]
+  claim memory_during(nodes, order, position(order, node))
+    <= summit(nodes, capped_peaks, order, node)
+  claim summit(nodes, capped_peaks, order, node) <= summit(nodes, capped_peaks, order, top)
+  claim 0 <= node < nodes.size and capped_peaks[node] <= capped_peaks[top]
 
   positions(nodes, order)
   memory_of_own_step(tree, order, node)
   if node != top and nodes[node].parent is some(parent) {
-    summit_is_not_passed(tree, children, peaks, order, parent, top, budget)
+    summit_is_not_passed(tree, children, capped_peaks, order, parent, top, budget)
     spec list = children[parent]
     prove lists_children(nodes, list, parent)
-      and is_planned(nodes, peaks, list, parent, peaks[parent], budget)
+      and is_planned(nodes, capped_peaks, list, parent, capped_peaks[parent], budget)
     if list.find(node) is some(at) {
       size_by_number(nodes, list[..at + 1])
       prove every id in 0..nodes.size {
@@ -207,8 +215,8 @@ proof fn summit_is_not_passed(
 
       prove size_of(nodes, list[..at + 1]) == inputs_by(nodes, order, parent, position(order, node))
 
-      // The parent's peak allows for this branch on top of the earlier ones' results.
-      prove need(nodes, peaks, list, at) <= peaks[parent]
+      // The parent's capped peak allows for this branch on top of the earlier ones' results.
+      prove need(nodes, capped_peaks, list, at) <= capped_peaks[parent]
     }
 
     memory_after_a_child(tree, order, node, parent)
@@ -218,66 +226,63 @@ proof fn summit_is_not_passed(
 proof fn no_branch_order_is_better(
   tree: Tree,
   children: [List<Int>],
-  peaks: [Int],
+  capped_peaks: [Int],
   order: [Int],
-  budget: Int,
 ) {
   spec nodes = tree.nodes
 
-  require are_planned(nodes, children, peaks, budget), is_valid_order(nodes, order)
+  require are_planned(nodes, children, capped_peaks, none), is_valid_order(nodes, order)
   require is_branch_at_a_time(nodes, order), keeps_sibling_order(children, order)
 
-  claim if budget == max_int {
-    every at in 0..order.size {
-      is_branch_lower_bound(nodes, memory_during(nodes, order, at))
-    }
-  }
+  claim peaks_lowest(nodes, order)
 
-  if budget != max_int { return }
   positions(nodes, order)
   branch_at_a_time_is_nested(tree, order)
   only_the_root_is_left(tree, order)
-  prove every at in 0..order.size { memory_during(nodes, order, at) <= peaks[tree.root] } by {
+  prove every at in 0..order.size {
+    memory_during(nodes, order, at) <= capped_peaks[tree.root]
+  } by {
     root_is_above_all(tree, order[at])
-    summit_is_not_passed(tree, children, peaks, order, order[at], tree.root, budget)
+    summit_is_not_passed(tree, children, capped_peaks, order, order[at], tree.root, none)
   }
 
   prove every other: List<Int> {
     if is_valid_order(nodes, other) and is_branch_at_a_time(nodes, other) {
-      any at in 0..other.size { memory_during(nodes, other, at) >= peaks[tree.root] }
+      any at in 0..other.size { memory_during(nodes, other, at) >= capped_peaks[tree.root] }
     }
   } by {
     only_the_root_is_left(tree, other)
-    summit_is_reached(tree, children, peaks, other, tree.root, budget)
+    summit_is_reached(tree, children, capped_peaks, other, tree.root, none)
   }
 }
 
 proof fn drop_is_given_back(
   tree: Tree,
   children: [List<Int>],
-  peaks: [Int],
+  capped_peaks: [Int],
   order: [Int],
   top: Int,
-  budget: Int,
+  budget: Int?,
 ) {
   spec nodes = tree.nodes
 
-  require are_planned(nodes, children, peaks, budget),
+  require are_planned(nodes, children, capped_peaks, budget),
     is_valid_order(nodes, order),
     is_nested(nodes, order)
   require keeps_sibling_order(children, order), 0 <= top < nodes.size
 
-  claim given_back(nodes, order, top) >= drop_of(nodes, peaks, top)
-  claim given_back(nodes, order, top) == drop_of(nodes, peaks, top) or is_capped(peaks[top], budget)
+  claim given_back(nodes, order, top) >= drop_of(nodes, capped_peaks, top)
+  claim given_back(nodes, order, top) == drop_of(nodes, capped_peaks, top)
+    or is_capped(capped_peaks[top], budget)
 
   positions(nodes, order)
-  summit_is_reached(tree, children, peaks, order, top, budget)
+  summit_is_reached(tree, children, capped_peaks, order, top, budget)
   prove every at in 0..order.size {
-    if is_in_branch(nodes, order[at], top) and not is_capped(peaks[top], budget) {
-      memory_during(nodes, order, at) <= summit(nodes, peaks, order, top)
+    if is_in_branch(nodes, order[at], top) and not is_capped(capped_peaks[top], budget) {
+      memory_during(nodes, order, at) <= summit(nodes, capped_peaks, order, top)
     }
   } by {
-    summit_is_not_passed(tree, children, peaks, order, order[at], top, budget)
+    summit_is_not_passed(tree, children, capped_peaks, order, order[at], top, budget)
   }
 
   branch_peak_is_highest(nodes, order, top, order.size)
@@ -286,36 +291,40 @@ proof fn drop_is_given_back(
 proof fn branches_run_in_turn(
   tree: Tree,
   children: [List<Int>],
-  peaks: [Int],
+  capped_peaks: [Int],
   order: [Int],
-  budget: Int,
+  budget: Int?,
 ) {
   spec nodes = tree.nodes
 
-  require are_planned(nodes, children, peaks, budget), is_valid_order(nodes, order)
+  require are_planned(nodes, children, capped_peaks, budget), is_valid_order(nodes, order)
   require is_branch_at_a_time(nodes, order), keeps_sibling_order(children, order)
 
-  claim runs_branches_in_turn_within(nodes, order, budget)
-  claim if budget == max_int { runs_branches_in_turn(nodes, order) }
+  claim match budget {
+    none => runs_branches_in_turn(nodes, order)
+    some(limit) => runs_branches_in_turn_within(nodes, order, limit)
+  }
 
   branch_at_a_time_is_nested(tree, order)
   prove every id in 0..nodes.size {
-    given_back_within(nodes, order, id, budget) == drop_of(nodes, peaks, id)
-      and if budget == max_int { given_back(nodes, order, id) == drop_of(nodes, peaks, id) }
+    drop_of(nodes, capped_peaks, id) == match budget {
+      none => given_back(nodes, order, id)
+      some(limit) => given_back_within(nodes, order, id, limit)
+    }
   } by {
-    drop_is_given_back(tree, children, peaks, order, id, budget)
+    drop_is_given_back(tree, children, capped_peaks, order, id, budget)
   }
 
   prove every high in 0..nodes.size {
     every low in 0..high {
       if nodes[low].parent == nodes[high].parent {
-        (position(order, low) < position(order, high)) == goes_first(nodes, peaks, low, high)
+        (position(order, low) < position(order, high)) == goes_first(nodes, capped_peaks, low, high)
       }
     }
   } by {
     if nodes[low].parent is some(parent) {
       prove lists_children(nodes, children[parent], parent)
-      prove is_planned(nodes, peaks, children[parent], parent, peaks[parent], budget)
+      prove is_planned(nodes, capped_peaks, children[parent], parent, capped_peaks[parent], budget)
     }
   }
 }

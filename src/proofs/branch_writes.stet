@@ -8,45 +8,50 @@
 part of branches
 
 // The most that any of the first few branches in a list needs beyond a budget.
-spec fn overflow(nodes: [Node], peaks: [Int], list: [Int], budget: Int, count: Int) -> Int {
+spec fn overflow(nodes: [Node], capped_peaks: [Int], list: [Int], budget: Int, count: Int) -> Int {
   decreases count
-  claim result >= 0 and every at in 0..count { need(nodes, peaks, list, at) <= budget + result }
-  claim result == 0 or any at in 0..count { need(nodes, peaks, list, at) == budget + result }
+  claim result >= 0
+    and every at in 0..count { need(nodes, capped_peaks, list, at) <= budget + result }
+  claim result == 0 or any at in 0..count { need(nodes, capped_peaks, list, at) == budget + result }
 
   if count <= 0 { return 0 }
-  max(overflow(nodes, peaks, list, budget, count - 1), need(nodes, peaks, list, count - 1) - budget)
+  max(
+    overflow(nodes, capped_peaks, list, budget, count - 1),
+    need(nodes, capped_peaks, list, count - 1) - budget,
+  )
 }
 
-// Whether a node's peak and overflow together are the most that its own step or a child needs.
+// Whether a node's capped peak and overflow together are the most that its own step or a child
+// needs.
 spec fn is_overflow(
   nodes: [Node],
-  peaks: [Int],
+  capped_peaks: [Int],
   list: [Int],
   node: Int,
   budget: Int,
   over: Int,
 ) -> Bool {
-  peak = peaks.get(node) else return false
-  (over == 0 or (over > 0 and peak == budget))
-    and step_need(nodes, node) <= peak <= budget
-    and (every at in 0..list.size { need(nodes, peaks, list, at) <= peak + over })
-    and (step_need(nodes, node) == peak + over
-      or any at in 0..list.size { need(nodes, peaks, list, at) == peak + over })
+  capped_peak = capped_peaks.get(node) else return false
+  (over == 0 or (over > 0 and capped_peak == budget))
+    and step_need(nodes, node) <= capped_peak <= budget
+    and (every at in 0..list.size { need(nodes, capped_peaks, list, at) <= capped_peak + over })
+    and (step_need(nodes, node) == capped_peak + over
+      or any at in 0..list.size { need(nodes, capped_peaks, list, at) == capped_peak + over })
 }
 
 spec fn are_overflows(
   nodes: [Node],
   children: [List<Int>],
-  peaks: [Int],
+  capped_peaks: [Int],
   budget: Int,
   overs: [Int],
 ) -> Bool {
   opaque
 
-  are_planned(nodes, children, peaks, budget)
+  are_planned(nodes, children, capped_peaks, budget)
     and overs.size == nodes.size
     and every id in 0..nodes.size {
-      is_overflow(nodes, peaks, children[id], id, budget, overs[id])
+      is_overflow(nodes, capped_peaks, children[id], id, budget, overs[id])
     }
 }
 
@@ -128,7 +133,7 @@ proof fn left_by_number(nodes: [Node], amounts: [Int], ids: [Int]) {
 // in the plan, but for what's written of its siblings.
 proof fn last_child_needs_as_much(
   tree: Tree,
-  peaks: [Int],
+  capped_peaks: [Int],
   order: [Int],
   budget: Int,
   amounts: [Int],
@@ -141,14 +146,15 @@ proof fn last_child_needs_as_much(
   require is_valid_order(nodes, order),
     are_parts(nodes, amounts),
     0 <= top < nodes.size,
-    peaks.size == nodes.size
-  require lists_children(nodes, list, top), is_planned(nodes, peaks, list, top, peaks[top], budget)
+    capped_peaks.size == nodes.size
+  require lists_children(nodes, list, top),
+    is_planned(nodes, capped_peaks, list, top, capped_peaks[top], budget)
   require 0 <= end < list.size
 
   spec last = last_to_run(order, list, end)
   spec child = list[last]
-  claim inputs_left(nodes, order, amounts, top, position(order, child)) + peaks[child]
-    >= need(nodes, peaks, list, end) - total_at(amounts, list)
+  claim inputs_left(nodes, order, amounts, top, position(order, child)) + capped_peaks[child]
+    >= need(nodes, capped_peaks, list, end) - total_at(amounts, list)
 
   spec others = list[..end + 1].without(last)
   prove every id in others {
@@ -166,11 +172,11 @@ proof fn last_child_needs_as_much(
 }
 
 // Below a branch's top, any way of spilling writes the branch's overflows, and also whatever is
-// left in memory from outside that doesn't fit beside its planned peak.
+// left in memory from outside that doesn't fit beside its capped peak.
 proof fn overflows_are_written(
   tree: Tree,
   children: [List<Int>],
-  peaks: [Int],
+  capped_peaks: [Int],
   order: [Int],
   budget: Int,
   overs: [Int],
@@ -179,23 +185,25 @@ proof fn overflows_are_written(
 ) {
   spec nodes = tree.nodes
 
-  require are_overflows(nodes, children, peaks, budget, overs),
+  require are_overflows(nodes, children, capped_peaks, budget, overs),
     is_valid_order(nodes, order),
     is_nested(nodes, order)
   require makes_room(nodes, order, budget, amounts), are_parts(nodes, amounts)
-  require 0 <= top < nodes.size, peaks.size == nodes.size
+  require 0 <= top < nodes.size, capped_peaks.size == nodes.size
   decreases position(order, top)
 
   spec outside = left_waiting(nodes, order, amounts, position(order, top))
-  claim surplus(nodes, amounts, overs, top) - amounts[top] >= max(outside + peaks[top] - budget, 0)
+  claim surplus(nodes, amounts, overs, top) - amounts[top]
+    >= max(outside + capped_peaks[top] - budget, 0)
 
   positions(nodes, order)
   prove children.size == nodes.size and overs.size == nodes.size and outside >= 0
   spec list = children[top]
-  prove lists_children(nodes, list, top) and is_planned(nodes, peaks, list, top, peaks[top], budget)
-  prove is_overflow(nodes, peaks, list, top, budget, overs[top])
+  prove lists_children(nodes, list, top)
+    and is_planned(nodes, capped_peaks, list, top, capped_peaks[top], budget)
+  prove is_overflow(nodes, capped_peaks, list, top, budget, overs[top])
   prove every child in list { surplus(nodes, amounts, overs, child) >= amounts[child] } by {
-    overflows_are_written(tree, children, peaks, order, budget, overs, amounts, child)
+    overflows_are_written(tree, children, capped_peaks, order, budget, overs, amounts, child)
   }
 
   spec spare = list.sum(child => surplus(nodes, amounts, overs, child) - amounts[child])
@@ -205,17 +213,17 @@ proof fn overflows_are_written(
   }
 
   if range_list(0, list.size)
-        .first_where(at => need(nodes, peaks, list, at) == peaks[top] + overs[top])
+        .first_where(at => need(nodes, capped_peaks, list, at) == capped_peaks[top] + overs[top])
       is some(end) {
     spec last = list[last_to_run(order, list, end)]
     prove spare >= surplus(nodes, amounts, overs, last) - amounts[last]
-    last_child_needs_as_much(tree, peaks, order, budget, amounts, list, top, end)
+    last_child_needs_as_much(tree, capped_peaks, order, budget, amounts, list, top, end)
     left_at_a_child(tree, order, amounts, last, top)
-    overflows_are_written(tree, children, peaks, order, budget, overs, amounts, last)
+    overflows_are_written(tree, children, capped_peaks, order, budget, overs, amounts, last)
   } else {
-    // The top's own step sets its peak, and that has to fit beside what's left from outside.
+    // The top's own step sets its capped peak, and that has to fit beside what's left from outside.
     prove step_need(nodes, top) + outside <= budget
-    prove step_need(nodes, top) == peaks[top] + overs[top]
+    prove step_need(nodes, top) == capped_peaks[top] + overs[top]
   }
 }
 
@@ -259,11 +267,11 @@ proof fn shares_add_up(
   }
 }
 
-// With those shares on disk, each branch's planned peak fits beside what's left from outside it.
+// With those shares on disk, each branch's capped peak fits beside what's left from outside it.
 proof fn shares_leave_room(
   tree: Tree,
   children: [List<Int>],
-  peaks: [Int],
+  capped_peaks: [Int],
   order: [Int],
   budget: Int,
   overs: [Int],
@@ -272,23 +280,23 @@ proof fn shares_leave_room(
 ) {
   spec nodes = tree.nodes
 
-  require are_overflows(nodes, children, peaks, budget, overs),
+  require are_overflows(nodes, children, capped_peaks, budget, overs),
     is_valid_order(nodes, order),
     is_nested(nodes, order)
   require keeps_sibling_order(children, order), are_shares(nodes, children, overs, amounts)
-  require 0 <= node < nodes.size, peaks.size == nodes.size
+  require 0 <= node < nodes.size, capped_peaks.size == nodes.size
   decreases order.size - position(order, node)
 
   claim step_need(nodes, node)
-    <= peaks[node]
+    <= capped_peaks[node]
     <= budget - left_waiting(nodes, order, amounts, position(order, node))
 
-  prove is_overflow(nodes, peaks, children[node], node, budget, overs[node])
+  prove is_overflow(nodes, capped_peaks, children[node], node, budget, overs[node])
   if nodes[node].parent is some(parent) {
     spec list = children[parent]
     prove lists_children(nodes, list, parent)
-      and is_overflow(nodes, peaks, list, parent, budget, overs[parent])
-    shares_leave_room(tree, children, peaks, order, budget, overs, amounts, parent)
+      and is_overflow(nodes, capped_peaks, list, parent, budget, overs[parent])
+    shares_leave_room(tree, children, capped_peaks, order, budget, overs, amounts, parent)
     left_at_a_child(tree, order, amounts, node, parent)
     if list.find(node) is some(at) {
       prove every id in 0..nodes.size {
@@ -298,7 +306,7 @@ proof fn shares_leave_room(
 
       left_by_number(nodes, amounts, list[..at])
       shares_add_up(nodes, children, overs, amounts, parent, at)
-      prove need(nodes, peaks, list, at) == size_of(nodes, list[..at]) + peaks[node]
+      prove need(nodes, capped_peaks, list, at) == size_of(nodes, list[..at]) + capped_peaks[node]
     }
   } else {
     prove every id in 0..nodes.size { not is_waiting(nodes, order, id, position(order, node)) }
@@ -334,24 +342,21 @@ proof fn shares_have_no_surplus(
 proof fn no_branch_order_writes_less(
   tree: Tree,
   children: [List<Int>],
-  peaks: [Int],
+  capped_peaks: [Int],
   order: [Int],
   budget: Int,
 ) {
   spec nodes = tree.nodes
 
-  require are_planned(nodes, children, peaks, budget), is_valid_order(nodes, order)
+  require are_planned(nodes, children, capped_peaks, budget), is_valid_order(nodes, order)
   require is_branch_at_a_time(nodes, order), keeps_sibling_order(children, order)
 
-  claim any amounts: List<Int> {
-    makes_room(nodes, order, budget, amounts)
-      and is_branch_write_bound(nodes, budget, amounts.sum())
-  }
+  claim writes_least(nodes, order, budget)
 
   spec overs = range_list(0, nodes.size)
-    .map(id => overflow(nodes, peaks, children[id], budget, children[id].size))
+    .map(id => overflow(nodes, capped_peaks, children[id], budget, children[id].size))
   prove every id in 0..nodes.size {
-    is_overflow(nodes, peaks, children[id], id, budget, overs[id])
+    is_overflow(nodes, capped_peaks, children[id], id, budget, overs[id])
   }
 
   spec shares = range_list(0, nodes.size).map(id => share(nodes, children, overs, id))
@@ -362,7 +367,7 @@ proof fn no_branch_order_writes_less(
   prove every at in 0..order.size {
     step_need(nodes, order[at]) + left_waiting(nodes, order, shares, at) <= budget
   } by {
-    shares_leave_room(tree, children, peaks, order, budget, overs, shares, order[at])
+    shares_leave_room(tree, children, capped_peaks, order, budget, overs, shares, order[at])
   }
 
   root_has_the_total(tree, overs)
@@ -380,7 +385,7 @@ proof fn no_branch_order_writes_less(
       }
     }
   } by {
-    overflows_are_written(tree, children, peaks, other, budget, overs, amounts, tree.root)
+    overflows_are_written(tree, children, capped_peaks, other, budget, overs, amounts, tree.root)
     root_has_the_total(tree, amounts)
   }
 }

@@ -1,4 +1,4 @@
-// What the peak that's worked out for each branch is, and why it doesn't overflow.
+// What the capped peak that's worked out for each branch is, and why it doesn't overflow.
 
 part of branches
 
@@ -6,45 +6,55 @@ spec fn size_of(nodes: [Node], ids: [Int]) -> Int {
   ids.sum(id => if 0 <= id < nodes.size { nodes[id].size } else { 0 })
 }
 
-// How far a branch's peak is above its result.
-spec fn drop_of(nodes: [Node], peaks: [Int], id: Int) -> Int {
-  if 0 <= id < nodes.size and id < peaks.size { peaks[id] - nodes[id].size } else { 0 }
+// How far a branch's capped peak is above its result.
+spec fn drop_of(nodes: [Node], capped_peaks: [Int], id: Int) -> Int {
+  if 0 <= id < nodes.size and id < capped_peaks.size {
+    capped_peaks[id] - nodes[id].size
+  } else {
+    0
+  }
 }
 
-// The peak of one branch in a list, on top of the results of those before it.
-spec fn need(nodes: [Node], peaks: [Int], list: [Int], at: Int) -> Int {
+// The capped peak of one branch in a list, on top of the results of those before it.
+spec fn need(nodes: [Node], capped_peaks: [Int], list: [Int], at: Int) -> Int {
   if not 0 <= at < list.size { return 0 }
-  size_of(nodes, list[..at + 1]) + drop_of(nodes, peaks, list[at])
+  size_of(nodes, list[..at + 1]) + drop_of(nodes, capped_peaks, list[at])
 }
 
-spec fn goes_first(nodes: [Node], peaks: [Int], a: Int, b: Int) -> Bool {
-  drop_of(nodes, peaks, a) > drop_of(nodes, peaks, b)
-    or (drop_of(nodes, peaks, a) == drop_of(nodes, peaks, b) and a < b)
+spec fn goes_first(nodes: [Node], capped_peaks: [Int], a: Int, b: Int) -> Bool {
+  drop_of(nodes, capped_peaks, a) > drop_of(nodes, capped_peaks, b)
+    or (drop_of(nodes, capped_peaks, a) == drop_of(nodes, capped_peaks, b) and a < b)
 }
 
-// Whether a branch may need more than its planned peak.
-spec fn is_capped(peak: Int, budget: Int) -> Bool { peak == budget and budget < max_int }
+spec fn fits_within(amount: Int, budget: Int?) -> Bool {
+  if budget is some(limit) { amount <= limit } else { true }
+}
 
-// Whether a node's children are in order, and its peak is the most that one of them or its own step
-// needs, or the budget if that's less.
+// Whether a branch may need more than its capped peak.
+spec fn is_capped(capped_peak: Int, budget: Int?) -> Bool { budget == capped_peak }
+
+// Whether a node's children are in order, and its capped peak is the most that one of them or its
+// own step needs, or the budget if that's less.
 spec fn is_planned(
   nodes: [Node],
-  peaks: [Int],
+  capped_peaks: [Int],
   list: [Int],
   node: Int,
-  peak: Int,
-  budget: Int,
+  capped_peak: Int,
+  budget: Int?,
 ) -> Bool {
   if not 0 <= node < nodes.size { return false }
   own = step_need(nodes, node)
   (every j in 0..list.size {
-    every i in 0..j { goes_first(nodes, peaks, list[i], list[j]) }
+    every i in 0..j { goes_first(nodes, capped_peaks, list[i], list[j]) }
   })
-    and 0 <= own <= peak <= min(room_for(nodes, node), budget)
+    and 0 <= own <= capped_peak <= room_for(nodes, node)
+    and fits_within(capped_peak, budget)
     and (every at in 0..list.size {
-      need(nodes, peaks, list, at) <= peak or is_capped(peak, budget)
+      need(nodes, capped_peaks, list, at) <= capped_peak or is_capped(capped_peak, budget)
     })
-    and (peak == own or any at in 0..list.size { need(nodes, peaks, list, at) >= peak })
+    and (capped_peak == own
+      or any at in 0..list.size { need(nodes, capped_peaks, list, at) >= capped_peak })
 }
 
 // A sum over a list of different nodes is a sum over all the nodes that leaves out the rest.
