@@ -5,7 +5,7 @@
 part of proved
 
 // How much of a result is on disk, for a caller who has made these steps' writes and reads.
-spec fn on_disk(steps: [BudgetedStep], id: Int) -> Int {
+spec fn part_on_disk(steps: [BudgetedStep], id: Int) -> Int {
   steps.sum(step => amount_of(step.writes, id) - amount_of(step.reads, id))
 }
 
@@ -65,7 +65,7 @@ pub proof fn writes_come_from_memory(
   claim amount == 0
     or (is_held(nodes, order[..at], id)
       and nodes[id].parent != order[at]
-      and 0 < amount <= nodes[id].size - on_disk(plan.steps[..at], id))
+      and 0 < amount <= nodes[id].size - part_on_disk(plan.steps[..at], id))
 
   transfers_of_a_result(tree, order, budget, plan, at, id)
   disk_holds_what_was_written(tree, order, budget, plan, at, id)
@@ -82,7 +82,7 @@ pub proof fn inputs_are_in_memory(
 ) {
   require is_replay_within(tree.nodes, order, budget, plan), 0 <= at < plan.steps.size
   require 0 <= child < tree.nodes.size, tree.nodes[child].parent == order[at]
-  claim on_disk(plan.steps[..at + 1], child) == 0
+  claim part_on_disk(plan.steps[..at + 1], child) == 0
 
   disk_holds_what_was_written(tree, order, budget, plan, at + 1, child)
 }

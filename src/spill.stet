@@ -76,34 +76,42 @@ pub fn fit(tree: Tree, plan: Plan, budget: Int) -> BudgetedPlan {
 
   spec nodes = tree.nodes
   order = plan.order()
-  turns = list_positions(tree, order)
+  position_of = list_positions(tree, order)
 
   // A result that's been used stays in the heap. Those that still wait are all above it, and
   // writing them always makes enough room.
-  var candidates = Heap<Candidate>(), written = List.filled(tree.nodes.size, 0), on_disk = 0
+  var candidates = Heap<Candidate>()
+  var written_parts = List.filled(tree.nodes.size, 0)
+  var disk_total = 0
   var steps = List<BudgetedStep>(), peak = 0, total = 0, disk_peak = 0
   steps.reserve(order.size)
   for at, step in plan.steps {
     invariant steps.size == at and are_steps_within(nodes, order, budget, steps)
-    invariant written == written_by(nodes, steps) and on_disk == disk_after(steps)
+    invariant written_parts == written_by(nodes, steps) and disk_total == disk_after(steps)
     invariant total == total_written(steps) and are_peaks_of(steps, peak, disk_peak)
     invariant is_heap(candidates.items(), is_above)
-    invariant are_candidates(nodes, order, at, candidates.items(), written)
+    invariant are_candidates(nodes, order, at, candidates.items(), written_parts)
 
     prove step.is_replay_of(nodes, order, at)
     proof room_can_be_made(tree, order, budget, steps)
-    (reads, read_back) = list_reads(written, step.frees)
-    excess = max(step.during - (on_disk - read_back) - budget, 0)
-    writes =
-      write_out(tree, edit candidates, edit written, excess, proof_only(order), proof_only(at))
-    proof writes_fit(tree, order, budget, steps, writes, reads, written)
+    (reads, read_back) = list_reads(written_parts, step.frees)
+    excess = max(step.during - (disk_total - read_back) - budget, 0)
+    writes = write_out(
+      tree,
+      edit candidates,
+      edit written_parts,
+      excess,
+      proof_only(order),
+      proof_only(at),
+    )
+    proof writes_fit(tree, order, budget, steps, writes, reads, written_parts)
     spec old_disk_peak = disk_peak
     total += excess
-    disk_peak = max(disk_peak, on_disk + excess)
-    on_disk += excess - read_back
+    disk_peak = max(disk_peak, disk_total + excess)
+    disk_total += excess - read_back
 
-    during = step.during - on_disk
-    after = step.after - on_disk
+    during = step.during - disk_total
+    after = step.after - disk_total
     fitted = BudgetedStep {
       node: step.node,
       frees: step.frees,
@@ -114,18 +122,18 @@ pub fn fit(tree: Tree, plan: Plan, budget: Int) -> BudgetedPlan {
       overwrites: step.overwrites,
     }
 
-    prove is_step_within(nodes, order, budget, at, fitted, written, on_disk)
-    proof step_is_added(nodes, order, budget, steps, fitted, written, on_disk)
+    prove is_step_within(nodes, order, budget, at, fitted, written_parts, disk_total)
+    proof step_is_added(nodes, order, budget, steps, fitted, written_parts, disk_total)
     proof peaks_go_on(steps, fitted, peak, old_disk_peak)
     peak = max(peak, during)
     steps.push(fitted)
 
     spec old_heap = candidates.items()
     if tree.nodes[step.node].parent is some(parent) {
-      candidates.push(Candidate { node: step.node, due: turns[parent] }, is_written_first)
+      candidates.push(Candidate { node: step.node, due: position_of[parent] }, is_written_first)
     }
 
-    proof candidate_is_added(tree, order, at, old_heap, candidates.items(), written)
+    proof candidate_is_added(tree, order, at, old_heap, candidates.items(), written_parts)
   }
 
   within = BudgetedPlan { steps, peak, written: total, disk_peak }
@@ -139,30 +147,32 @@ fn list_positions(tree: Tree, order: [Int]) -> List<Int> {
   claim result.size == tree.nodes.size and every id, at in result { at == position(order, id) }
 
   proof positions(tree.nodes, order)
-  var turns = List.filled(tree.nodes.size, 0)
+  var position_of = List.filled(tree.nodes.size, 0)
   for at, node in order {
-    invariant every id, turn in turns { position(order, id) >= at or turn == position(order, id) }
+    invariant every id, found in position_of {
+      position(order, id) >= at or found == position(order, id)
+    }
 
-    turns[node] = at
+    position_of[node] = at
   }
 
-  turns
+  position_of
 }
 
 // Lists all that's been written of some results, and adds it up.
-fn list_reads(written: [Int], inputs: [Int]) -> (List<Transfer>, Int) {
-  proved require every id in inputs { 0 <= id < written.size and written[id] >= 0 }
-  proved require total_at(written, inputs) <= max_int
-  claim are_reads_of(inputs, result.0, written)
-  claim result.1 == total_at(written, inputs) and result.1 == total_of(result.0)
+fn list_reads(written_parts: [Int], inputs: [Int]) -> (List<Transfer>, Int) {
+  proved require every id in inputs { 0 <= id < written_parts.size and written_parts[id] >= 0 }
+  proved require total_at(written_parts, inputs) <= max_int
+  claim are_reads_of(inputs, result.0, written_parts)
+  claim result.1 == total_at(written_parts, inputs) and result.1 == total_of(result.0)
   claim never panics
 
   var reads = List<Transfer>(), total = 0
   for at, node in inputs {
-    invariant total == total_at(written, inputs[..at]) and total == total_of(reads)
+    invariant total == total_at(written_parts, inputs[..at]) and total == total_of(reads)
 
-    if written[node] > 0 { reads.push(Transfer { node, amount: written[node] }) }
-    total += written[node]
+    if written_parts[node] > 0 { reads.push(Transfer { node, amount: written_parts[node] }) }
+    total += written_parts[node]
   }
 
   (reads, total)
@@ -172,54 +182,56 @@ fn list_reads(written: [Int], inputs: [Int]) -> (List<Transfer>, Int) {
 fn write_out(
   tree: Tree,
   edit candidates: Heap<Candidate>,
-  edit written: List<Int>,
+  edit written_parts: List<Int>,
   excess: Int,
   order: ProofOnly<List<Int>>,
   at: ProofOnly<Int>,
 ) -> List<Transfer> {
   spec nodes = tree.nodes
 
-  proved require are_parts(nodes, written), 0 <= excess <= left_waiting(nodes, order, written, at)
+  proved require are_parts(nodes, written_parts),
+    0 <= excess <= left_waiting(nodes, order, written_parts, at)
   proved require is_heap(candidates.items(), is_above)
-  proved require are_candidates(nodes, order, at, candidates.items(), written)
+  proved require are_candidates(nodes, order, at, candidates.items(), written_parts)
 
-  claim total_of(result) == excess and are_writes_in_turn(nodes, order, at, result, written)
-  claim adds_writes(old written, result, written) and are_parts(nodes, written)
+  claim total_of(result) == excess and are_writes_in_turn(nodes, order, at, result, written_parts)
+  claim adds_writes(old written_parts, result, written_parts) and are_parts(nodes, written_parts)
   claim is_heap(candidates.items(), is_above)
-  claim are_candidates(nodes, order, at, candidates.items(), written)
+  claim are_candidates(nodes, order, at, candidates.items(), written_parts)
   claim never panics
   claim terminates
 
   var writes = List<Transfer>(), wanted = excess
   while wanted > 0 {
     invariant total_of(writes) + wanted == excess
-      and 0 <= wanted <= left_waiting(nodes, order, written, at)
+      and 0 <= wanted <= left_waiting(nodes, order, written_parts, at)
 
     // What's been written of each result includes the writes so far.
-    invariant adds_writes(old written, writes, written) and are_parts(nodes, written)
+    invariant adds_writes(old written_parts, writes, written_parts)
+      and are_parts(nodes, written_parts)
 
     // The heap still has every result that waits with some part in memory.
-    invariant are_candidates(nodes, order, at, candidates.items(), written)
+    invariant are_candidates(nodes, order, at, candidates.items(), written_parts)
 
     // Only the last write can leave some of its result in memory.
-    invariant wanted == 0 or every out in writes { left_of(nodes, written, out.node) == 0 }
+    invariant wanted == 0 or every out in writes { left_of(nodes, written_parts, out.node) == 0 }
     decreases wanted + candidates.size
 
     spec old_heap = candidates.items()
-    spec before = written
-    proof top_is_next(nodes, order, at, old_heap, written)
+    spec before = written_parts
+    proof top_is_next(nodes, order, at, old_heap, written_parts)
     node = candidates.peek()?.node else panic("the budget is below the least")
-    in_memory = tree.nodes[node].size - written[node]
+    in_memory = tree.nodes[node].size - written_parts[node]
     if in_memory <= wanted { candidates.pop(is_written_first) }
     if in_memory > 0 {
       out = Transfer { node, amount: min(in_memory, wanted) }
-      written[node] += out.amount
+      written_parts[node] += out.amount
       wanted -= out.amount
-      proof write_is_in_turn(nodes, order, at, writes, out, before, written)
+      proof write_is_in_turn(nodes, order, at, writes, out, before, written_parts)
       writes.push(out)
     }
 
-    proof candidates_are_kept(nodes, order, at, old_heap, candidates.items(), before, written)
+    proof candidates_are_kept(nodes, order, at, old_heap, candidates.items(), before, written_parts)
   }
 
   writes

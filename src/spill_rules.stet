@@ -77,13 +77,13 @@ pub spec fn left_waiting(nodes: [Node], order: [Int], amounts: [Int], at: Int) -
 }
 
 // Whether a step takes only from waiting results, in turn, and passes over none that's still in
-// memory. `written` includes these writes.
+// memory. `written_parts` includes these writes.
 pub spec fn are_writes_in_turn(
   nodes: [Node],
   order: [Int],
   at: Int,
   writes: [Transfer],
-  written: [Int],
+  written_parts: [Int],
 ) -> Bool {
   opaque
 
@@ -96,19 +96,19 @@ pub spec fn are_writes_in_turn(
     and every out in writes {
       every id in 0..nodes.size {
         if is_waiting(nodes, order, id, at) and is_taken_before(nodes, order, id, out.node) {
-          left_of(nodes, written, id) == 0
+          left_of(nodes, written_parts, id) == 0
         }
       }
     }
 }
 
 // Whether there's one read, of all that was written, for just those inputs of which any was.
-pub spec fn are_reads_of(inputs: [Int], reads: [Transfer], written: [Int]) -> Bool {
+pub spec fn are_reads_of(inputs: [Int], reads: [Transfer], written_parts: [Int]) -> Bool {
   opaque
 
-  ids = inputs.filter(id => 0 <= id < written.size and written[id] > 0)
+  ids = inputs.filter(id => 0 <= id < written_parts.size and written_parts[id] > 0)
   reads.size == ids.size and every at, back in reads {
-    back.node == ids[at] and written.get(back.node) == back.amount
+    back.node == ids[at] and written_parts.get(back.node) == back.amount
   }
 }
 
@@ -119,8 +119,8 @@ pub spec fn is_step_within(
   budget: Int,
   at: Int,
   step: BudgetedStep,
-  written: [Int],
-  on_disk: Int,
+  written_parts: [Int],
+  disk_total: Int,
 ) -> Bool {
   opaque
 
@@ -128,11 +128,11 @@ pub spec fn is_step_within(
     and step.node == order[at]
     and step.frees == children_of(nodes, step.node)
     and step.overwrites == overwritten_by(nodes, step.node)
-    and are_parts(nodes, written)
-    and are_writes_in_turn(nodes, order, at, step.writes, written)
-    and are_reads_of(step.frees, step.reads, written)
-    and step.during == memory_during(nodes, order, at) - on_disk
-    and step.after == held_after(nodes, order[..at + 1]) - on_disk
+    and are_parts(nodes, written_parts)
+    and are_writes_in_turn(nodes, order, at, step.writes, written_parts)
+    and are_reads_of(step.frees, step.reads, written_parts)
+    and step.during == memory_during(nodes, order, at) - disk_total
+    and step.after == held_after(nodes, order[..at + 1]) - disk_total
     and step.during <= budget
     and (step.writes.size == 0 or step.during == budget)
 }

@@ -58,7 +58,7 @@ proof fn disk_holds_what_was_written(
   decreases count
 
   spec steps = plan.steps[..count]
-  claim on_disk(steps, id)
+  claim part_on_disk(steps, id)
     == if due(nodes, order, id) >= count { written_by(nodes, steps)[id] } else { 0 }
 
   if count > 0 {

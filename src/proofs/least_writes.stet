@@ -122,8 +122,8 @@ proof fn steps_have_room(tree: Tree, order: [Int], budget: Int, steps: [Budgeted
   require 0 <= at < steps.size <= order.size
   decreases steps.size
 
-  spec written = written_by(nodes, steps)
-  claim step_need(nodes, order[at]) + left_waiting(nodes, order, written, at) <= budget
+  spec written_parts = written_by(nodes, steps)
+  claim step_need(nodes, order[at]) + left_waiting(nodes, order, written_parts, at) <= budget
 
   last_step(tree, order, budget, steps)
   spec rest = steps[..steps.size - 1]

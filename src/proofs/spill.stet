@@ -14,7 +14,7 @@ spec fn are_candidates(
   order: [Int],
   at: Int,
   heap: [Candidate],
-  written: [Int],
+  written_parts: [Int],
 ) -> Bool {
   opaque
 
@@ -24,28 +24,34 @@ spec fn are_candidates(
       and each.due == due(nodes, order, each.node)
   })
     and every id in 0..nodes.size {
-      if is_waiting(nodes, order, id, at) and left_of(nodes, written, id) > 0 {
+      if is_waiting(nodes, order, id, at) and left_of(nodes, written_parts, id) > 0 {
         any each in heap { each.node == id }
       }
     }
 }
 
 // Whether a result is the first in turn of those that wait with some part in memory.
-spec fn is_next(nodes: [Node], order: [Int], at: Int, written: [Int], node: Int) -> Bool {
+spec fn is_next(nodes: [Node], order: [Int], at: Int, written_parts: [Int], node: Int) -> Bool {
   is_waiting(nodes, order, node, at) and every id in 0..nodes.size {
     if is_waiting(nodes, order, id, at) and is_taken_before(nodes, order, id, node) {
-      left_of(nodes, written, id) == 0
+      left_of(nodes, written_parts, id) == 0
     }
   }
 }
 
-proof fn top_is_next(nodes: [Node], order: [Int], at: Int, heap: [Candidate], written: [Int]) {
-  require are_candidates(nodes, order, at, heap, written), is_heap(heap, is_above)
-  require are_parts(nodes, written), left_waiting(nodes, order, written, at) > 0
-  claim heap.size > 0 and is_next(nodes, order, at, written, heap[0].node)
+proof fn top_is_next(
+  nodes: [Node],
+  order: [Int],
+  at: Int,
+  heap: [Candidate],
+  written_parts: [Int],
+) {
+  require are_candidates(nodes, order, at, heap, written_parts), is_heap(heap, is_above)
+  require are_parts(nodes, written_parts), left_waiting(nodes, order, written_parts, at) > 0
+  claim heap.size > 0 and is_next(nodes, order, at, written_parts, heap[0].node)
 
   prove any id in 0..nodes.size {
-    is_waiting(nodes, order, id, at) and left_of(nodes, written, id) > 0
+    is_waiting(nodes, order, id, at) and left_of(nodes, written_parts, id) > 0
   }
 
   // That result is in the heap, so the top is due no sooner, and is waiting too.
@@ -99,20 +105,20 @@ proof fn candidate_is_added(
   at: Int,
   heap: [Candidate],
   more: [Candidate],
-  written: [Int],
+  written_parts: [Int],
 ) {
   spec nodes = tree.nodes
 
   require is_valid_order(nodes, order),
     0 <= at < order.size,
-    are_candidates(nodes, order, at, heap, written)
+    are_candidates(nodes, order, at, heap, written_parts)
   require (due(nodes, order, order[at]) < 0 and identical(more, heap)) or any added: Candidate {
     added.node == order[at]
       and added.due == due(nodes, order, added.node)
       and is_permutation(more, heap + [added])
   }
 
-  claim are_candidates(nodes, order, at + 1, more, written)
+  claim are_candidates(nodes, order, at + 1, more, written_parts)
 }
 
 // A step that goes over the budget does so by no more than what waits in memory.
@@ -123,20 +129,20 @@ proof fn room_can_be_made(tree: Tree, order: [Int], budget: Int, steps: [Budgete
   require is_valid_order(nodes, order), is_enough(nodes, budget)
   require are_steps_within(nodes, order, budget, steps), at < order.size
 
-  spec written = written_by(nodes, steps)
+  spec written_parts = written_by(nodes, steps)
   spec inputs = children_of(nodes, order[at])
-  claim are_parts(nodes, written)
-    and every id in inputs { 0 <= id < written.size and written[id] >= 0 }
+  claim are_parts(nodes, written_parts)
+    and every id in inputs { 0 <= id < written_parts.size and written_parts[id] >= 0 }
   claim 0 <= order[at] < nodes.size and held_after(nodes, order[..at + 1]) >= 0 and budget >= 0
-  claim 0 <= total_at(written, inputs) <= disk_after(steps)
+  claim 0 <= total_at(written_parts, inputs) <= disk_after(steps)
   claim 0
-    <= memory_during(nodes, order, at) - disk_after(steps) + total_at(written, inputs)
-    <= budget + left_waiting(nodes, order, written, at)
+    <= memory_during(nodes, order, at) - disk_after(steps) + total_at(written_parts, inputs)
+    <= budget + left_waiting(nodes, order, written_parts, at)
 
   disk_holds_what_is_due(tree, order, budget, steps)
   children_are_listed(nodes, order[at])
-  inputs_are_due(tree, order, written, at)
-  memory_within(tree, order, written, at)
+  inputs_are_due(tree, order, written_parts, at)
+  memory_within(tree, order, written_parts, at)
 }
 
 // A step's writes keep the totals within an Int, and don't change what it has to read.
@@ -192,16 +198,16 @@ proof fn step_is_added(
   budget: Int,
   steps: [BudgetedStep],
   step: BudgetedStep,
-  written: [Int],
-  on_disk: Int,
+  written_parts: [Int],
+  disk_total: Int,
 ) {
   require are_steps_within(nodes, order, budget, steps)
-  require is_step_within(nodes, order, budget, steps.size, step, written, on_disk)
-  require adds_writes(written_by(nodes, steps), step.writes, written)
-  require on_disk == disk_after(steps) + total_of(step.writes) - total_of(step.reads)
+  require is_step_within(nodes, order, budget, steps.size, step, written_parts, disk_total)
+  require adds_writes(written_by(nodes, steps), step.writes, written_parts)
+  require disk_total == disk_after(steps) + total_of(step.writes) - total_of(step.reads)
 
   spec more = steps + [step]
-  claim written == written_by(nodes, more) and on_disk == disk_after(more)
+  claim written_parts == written_by(nodes, more) and disk_total == disk_after(more)
   claim total_written(more) == total_written(steps) + total_of(step.writes)
   claim are_steps_within(nodes, order, budget, more)
 }

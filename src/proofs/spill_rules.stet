@@ -30,52 +30,53 @@ pub spec fn due_from(nodes: [Node], order: [Int], amounts: [Int], at: Int) -> In
 }
 
 // Whether these amounts could have been written before the step at a position.
-pub spec fn is_written_before(nodes: [Node], order: [Int], written: [Int], at: Int) -> Bool {
-  are_parts(nodes, written)
-    and every id in 0..nodes.size { position(order, id) < at or written[id] == 0 }
+pub spec fn is_written_before(nodes: [Node], order: [Int], written_parts: [Int], at: Int) -> Bool {
+  are_parts(nodes, written_parts)
+    and every id in 0..nodes.size { position(order, id) < at or written_parts[id] == 0 }
 }
 
 // A step holds what it needs, and what's left of the results that wait.
-pub proof fn memory_within(tree: Tree, order: [Int], written: [Int], at: Int) {
+pub proof fn memory_within(tree: Tree, order: [Int], written_parts: [Int], at: Int) {
   spec nodes = tree.nodes
 
   require is_valid_order(nodes, order),
     0 <= at < order.size,
-    is_written_before(nodes, order, written, at)
+    is_written_before(nodes, order, written_parts, at)
 
-  claim memory_during(nodes, order, at) - due_from(nodes, order, written, at + 1)
-    == step_need(nodes, order[at]) + left_waiting(nodes, order, written, at)
-  claim left_waiting(nodes, order, written, at) >= 0
-    and due_from(nodes, order, written, at + 1) >= 0
+  claim memory_during(nodes, order, at) - due_from(nodes, order, written_parts, at + 1)
+    == step_need(nodes, order[at]) + left_waiting(nodes, order, written_parts, at)
+  claim left_waiting(nodes, order, written_parts, at) >= 0
+    and due_from(nodes, order, written_parts, at + 1) >= 0
 
   dues(tree, order, at)
   prove held_after(nodes, order[..at])
-    == due_from(nodes, order, written, at + 1)
+    == due_from(nodes, order, written_parts, at + 1)
       + size_of_children(nodes, order[at])
-      + left_waiting(nodes, order, written, at)
+      + left_waiting(nodes, order, written_parts, at)
 }
 
 pub spec fn total_at(amounts: [Int], ids: [Int]) -> Int {
   ids.sum(id => if 0 <= id < amounts.size { amounts[id] } else { 0 })
 }
 
-pub proof fn inputs_are_due(tree: Tree, order: [Int], written: [Int], at: Int) {
+pub proof fn inputs_are_due(tree: Tree, order: [Int], written_parts: [Int], at: Int) {
   spec nodes = tree.nodes
 
-  require is_valid_order(nodes, order), 0 <= at < order.size, are_parts(nodes, written)
+  require is_valid_order(nodes, order), 0 <= at < order.size, are_parts(nodes, written_parts)
 
-  claim due_from(nodes, order, written, at)
-    == due_from(nodes, order, written, at + 1) + total_at(written, children_of(nodes, order[at]))
+  claim due_from(nodes, order, written_parts, at)
+    == due_from(nodes, order, written_parts, at + 1)
+      + total_at(written_parts, children_of(nodes, order[at]))
 
   dues(tree, order, at)
 }
 
-pub proof fn reads_add_up(inputs: [Int], reads: [Transfer], written: [Int]) {
-  require are_reads_of(inputs, reads, written), every amount in written { amount >= 0 }
-  claim total_of(reads) == total_at(written, inputs)
+pub proof fn reads_add_up(inputs: [Int], reads: [Transfer], written_parts: [Int]) {
+  require are_reads_of(inputs, reads, written_parts), every amount in written_parts { amount >= 0 }
+  claim total_of(reads) == total_at(written_parts, inputs)
 
-  spec ids = inputs.filter(id => 0 <= id < written.size and written[id] > 0)
-  prove total_of(reads) == total_at(written, ids)
+  spec ids = inputs.filter(id => 0 <= id < written_parts.size and written_parts[id] > 0)
+  prove total_of(reads) == total_at(written_parts, ids)
 }
 
 proof fn amounts_add_up(transfers: [Transfer], count: Int) {
@@ -188,19 +189,19 @@ proof fn reads_are_due(
   budget: Int,
   at: Int,
   step: BudgetedStep,
-  written: [Int],
-  on_disk: Int,
+  written_parts: [Int],
+  disk_total: Int,
 ) {
   spec nodes = tree.nodes
 
   require is_valid_order(nodes, order)
-  require is_step_within(nodes, order, budget, at, step, written, on_disk)
+  require is_step_within(nodes, order, budget, at, step, written_parts, disk_total)
 
   claim total_of(step.reads)
-    == due_from(nodes, order, written, at) - due_from(nodes, order, written, at + 1)
+    == due_from(nodes, order, written_parts, at) - due_from(nodes, order, written_parts, at + 1)
 
-  reads_add_up(children_of(nodes, order[at]), step.reads, written)
-  inputs_are_due(tree, order, written, at)
+  reads_add_up(children_of(nodes, order[at]), step.reads, written_parts)
+  inputs_are_due(tree, order, written_parts, at)
 }
 
 // What's on disk is all that was written of the results that are still to be used.
@@ -210,10 +211,10 @@ pub proof fn disk_holds_what_is_due(tree: Tree, order: [Int], budget: Int, steps
   require is_valid_order(nodes, order), are_steps_within(nodes, order, budget, steps)
   decreases steps.size
 
-  spec written = written_by(nodes, steps)
-  claim is_written_before(nodes, order, written, steps.size - 1)
-  claim total_written(steps) == written.sum()
-  claim disk_after(steps) == due_from(nodes, order, written, steps.size)
+  spec written_parts = written_by(nodes, steps)
+  claim is_written_before(nodes, order, written_parts, steps.size - 1)
+  claim total_written(steps) == written_parts.sum()
+  claim disk_after(steps) == due_from(nodes, order, written_parts, steps.size)
 
   if steps.last() is some(step) {
     spec rest = steps[..steps.size - 1]
@@ -223,10 +224,10 @@ pub proof fn disk_holds_what_is_due(tree: Tree, order: [Int], budget: Int, steps
     steps_go_on(nodes, order, budget, rest, step)
     one_more_step(nodes, rest, step)
     disk_holds_what_is_due(tree, order, budget, rest)
-    writes_are_added(nodes, order, rest.size, written_by(nodes, rest), step.writes, written)
+    writes_are_added(nodes, order, rest.size, written_by(nodes, rest), step.writes, written_parts)
 
     // What the step takes off the disk is what's no longer due after it.
-    reads_are_due(tree, order, budget, rest.size, step, written, disk_after(steps))
+    reads_are_due(tree, order, budget, rest.size, step, written_parts, disk_after(steps))
   }
 }
 
@@ -245,16 +246,22 @@ pub proof fn step_of_a_plan(tree: Tree, order: [Int], budget: Int, plan: Budgete
   one_more_step(nodes, before, step)
 }
 
-proof fn read_of_a_result(nodes: [Node], node: Int, reads: [Transfer], written: [Int], id: Int) {
-  require are_reads_of(children_of(nodes, node), reads, written),
-    are_parts(nodes, written),
+proof fn read_of_a_result(
+  nodes: [Node],
+  node: Int,
+  reads: [Transfer],
+  written_parts: [Int],
+  id: Int,
+) {
+  require are_reads_of(children_of(nodes, node), reads, written_parts),
+    are_parts(nodes, written_parts),
     0 <= id < nodes.size
-  claim amount_of(reads, id) == if nodes[id].parent == node { written[id] } else { 0 }
+  claim amount_of(reads, id) == if nodes[id].parent == node { written_parts[id] } else { 0 }
 
   children_are_listed(nodes, node)
-  spec ids =
-    children_of(nodes, node).filter(child => 0 <= child < written.size and written[child] > 0)
-  prove ids.has(id) == (nodes[id].parent == node and written[id] > 0)
+  spec ids = children_of(nodes, node)
+    .filter(child => 0 <= child < written_parts.size and written_parts[child] > 0)
+  prove ids.has(id) == (nodes[id].parent == node and written_parts[id] > 0)
   if ids.find(id) is some(at) {
     prove every i, back in reads { i == at or back.node != id }
   }
