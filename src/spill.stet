@@ -5,7 +5,7 @@
 
 part proofs/spill
 
-import ./plan { Plan }
+import ./plan { Plan, Step }
 import ./rules {
   children_are_listed, children_of, held_after, is_enough, is_valid_order, max_int, memory_during,
   position, positions, step_need,
@@ -66,6 +66,18 @@ pub fn BudgetedPlan.profile(self) -> List<Int> {
 // A result that could be written, and the position of the step that needs it.
 type Candidate { node: Int, due: Int }
 
+// What the steps so far have done with the disk.
+type DiskUse {
+  // How much has been written of each node's result, even if it's since been read back.
+  written_parts: List<Int>,
+  // The total of those parts.
+  written: Int = 0,
+  // How much is on disk now, and the most that ever was.
+  total: Int = 0,
+  peak: Int = 0,
+}
+
+// Runs a plan's steps in the same order, and writes as little as keeps each within the budget.
 pub fn fit(tree: Tree, plan: Plan, budget: Int) -> BudgetedPlan {
   proved require plan.is_sound(tree.nodes), is_enough(tree.nodes, budget)
   claim result.order() == plan.order()
@@ -81,64 +93,101 @@ pub fn fit(tree: Tree, plan: Plan, budget: Int) -> BudgetedPlan {
   // A result that's been used stays in the heap. Those that still wait are all above it, and
   // writing them always makes enough room.
   var candidates = Heap<Candidate>()
-  var written_parts = List.filled(tree.nodes.size, 0)
-  var disk_total = 0
-  var steps = List<BudgetedStep>(), peak = 0, total = 0, disk_peak = 0
+  var disk = DiskUse { written_parts: List.filled(tree.nodes.size, 0) }
+  var steps = List<BudgetedStep>(), peak = 0
   steps.reserve(order.size)
   for at, step in plan.steps {
     invariant steps.size == at and are_steps_within(nodes, order, budget, steps)
-    invariant written_parts == written_by(nodes, steps) and disk_total == disk_after(steps)
-    invariant total == total_written(steps) and are_peaks_of(steps, peak, disk_peak)
+    invariant is_disk_after(nodes, steps, disk) and are_peaks_of(steps, peak, disk.peak)
     invariant is_heap(candidates.items(), is_above)
-    invariant are_candidates(nodes, order, at, candidates.items(), written_parts)
+    invariant are_candidates(nodes, order, at, candidates.items(), disk.written_parts)
 
-    prove step.is_replay_of(nodes, order, at)
-    proof room_can_be_made(tree, order, budget, steps)
-    (reads, read_back) = list_reads(written_parts, step.frees)
-    excess = max(step.during - (disk_total - read_back) - budget, 0)
-    writes = write_out(
-      tree,
-      edit candidates,
-      edit written_parts,
-      excess,
-      proof_only(order),
-      proof_only(at),
-    )
-    proof writes_fit(tree, order, budget, steps, writes, reads, written_parts)
-    spec old_disk_peak = disk_peak
-    total += excess
-    disk_peak = max(disk_peak, disk_total + excess)
-    disk_total += excess - read_back
-
-    during = step.during - disk_total
-    after = step.after - disk_total
-    fitted = BudgetedStep {
-      node: step.node,
-      frees: step.frees,
-      during,
-      after,
-      writes,
-      reads,
-      overwrites: step.overwrites,
-    }
-
-    prove is_step_within(nodes, order, budget, at, fitted, written_parts, disk_total)
-    proof step_is_added(nodes, order, budget, steps, fitted, written_parts, disk_total)
+    spec old_disk_peak = disk.peak
+    fitted =
+      fit_step(tree, step, budget, edit candidates, edit disk, proof_only(order), proof_only(steps))
     proof peaks_go_on(steps, fitted, peak, old_disk_peak)
-    peak = max(peak, during)
+    peak = max(peak, fitted.during)
     steps.push(fitted)
 
     spec old_heap = candidates.items()
-    if tree.nodes[step.node].parent is some(parent) {
-      candidates.push(Candidate { node: step.node, due: position_of[parent] }, is_written_first)
-    }
-
-    proof candidate_is_added(tree, order, at, old_heap, candidates.items(), written_parts)
+    add_candidate(tree, edit candidates, step.node, position_of)
+    proof candidate_is_added(tree, order, at, old_heap, candidates.items(), disk.written_parts)
   }
 
-  within = BudgetedPlan { steps, peak, written: total, disk_peak }
+  within = BudgetedPlan { steps, peak, written: disk.written, disk_peak: disk.peak }
   proof replay_writes_least(tree, order, budget, within)
   within
+}
+
+// Gives the next step its reads, and the writes that make room for it.
+fn fit_step(
+  tree: Tree,
+  step: Step,
+  budget: Int,
+  edit candidates: Heap<Candidate>,
+  edit disk: DiskUse,
+  order: ProofOnly<List<Int>>,
+  earlier: ProofOnly<List<BudgetedStep>>,
+) -> BudgetedStep {
+  spec nodes = tree.nodes
+  spec at = earlier.size
+
+  proved require is_valid_order(nodes, order), is_enough(nodes, budget)
+  proved require step.is_replay_of(nodes, order, at)
+  proved require are_steps_within(nodes, order, budget, earlier),
+    is_disk_after(nodes, earlier, disk)
+  proved require is_heap(candidates.items(), is_above)
+  proved require are_candidates(nodes, order, at, candidates.items(), disk.written_parts)
+
+  claim are_steps_within(nodes, order, budget, earlier + [result]) and result.during >= 0
+  claim is_disk_after(nodes, earlier + [result], disk)
+  claim total_of(result.writes) >= 0 and disk_after(earlier) >= 0
+  claim disk.peak == max(old disk.peak, disk_after(earlier) + total_of(result.writes))
+  claim is_heap(candidates.items(), is_above)
+  claim are_candidates(nodes, order, at, candidates.items(), disk.written_parts)
+  claim never panics
+  claim terminates
+
+  prove at < nodes.size by { positions(nodes, order) }
+  proof room_can_be_made(tree, order, budget, earlier)
+  (reads, read_back) = list_reads(disk.written_parts, step.frees)
+  excess = max(step.during - (disk.total - read_back) - budget, 0)
+  writes = write_out(tree, edit candidates, edit disk.written_parts, excess, order, proof_only(at))
+  proof writes_fit(tree, order, budget, earlier, writes, reads, disk.written_parts)
+  disk.count_step(excess, read_back)
+
+  fitted = BudgetedStep {
+    node: step.node,
+    frees: step.frees,
+    during: step.during - disk.total,
+    after: step.after - disk.total,
+    writes,
+    reads,
+    overwrites: step.overwrites,
+  }
+
+  prove is_step_within(nodes, order, budget, at, fitted, disk.written_parts, disk.total)
+  proof one_more_step(nodes, earlier, fitted)
+  prove disk.written_parts == written_by(nodes, earlier + [fitted])
+  proof steps_go_on(nodes, order, budget, earlier, fitted)
+  fitted
+}
+
+// A step writes before it reads, so the disk is fullest between the two.
+fn DiskUse.count_step(edit self, written_out: Int, read_back: Int) {
+  proved require 0 <= read_back <= @total <= @written, 0 <= written_out <= max_int - @written
+
+  @written += written_out
+  @peak = max(@peak, @total + written_out)
+  @total += written_out - read_back
+}
+
+// Lets later steps write a node's result. The root's is never written, since no step follows it.
+fn add_candidate(tree: Tree, edit candidates: Heap<Candidate>, node: Int, position_of: [Int]) {
+  proved require 0 <= node < tree.nodes.size, position_of.size == tree.nodes.size
+
+  parent = tree.nodes[node].parent else return
+  candidates.push(Candidate { node, due: position_of[parent] }, is_written_first)
 }
 
 // Each node's position in an order.

@@ -30,6 +30,13 @@ spec fn are_candidates(
     }
 }
 
+// Whether these amounts, apart from the peak, are what some steps leave.
+spec fn is_disk_after(nodes: [Node], steps: [BudgetedStep], disk: DiskUse) -> Bool {
+  disk.written_parts == written_by(nodes, steps)
+    and disk.written == total_written(steps)
+    and disk.total == disk_after(steps)
+}
+
 // Whether a result is the first in turn of those that wait with some part in memory.
 spec fn is_next(nodes: [Node], order: [Int], at: Int, written_parts: [Int], node: Int) -> Bool {
   is_waiting(nodes, order, node, at) and every id in 0..nodes.size {
@@ -190,26 +197,6 @@ proof fn reads_are_kept(inputs: [Int], reads: [Transfer], before: [Int], after: 
     id => 0 <= id < before.size and before[id] > 0,
     id => 0 <= id < after.size and after[id] > 0,
   )
-}
-
-proof fn step_is_added(
-  nodes: [Node],
-  order: [Int],
-  budget: Int,
-  steps: [BudgetedStep],
-  step: BudgetedStep,
-  written_parts: [Int],
-  disk_total: Int,
-) {
-  require are_steps_within(nodes, order, budget, steps)
-  require is_step_within(nodes, order, budget, steps.size, step, written_parts, disk_total)
-  require adds_writes(written_by(nodes, steps), step.writes, written_parts)
-  require disk_total == disk_after(steps) + total_of(step.writes) - total_of(step.reads)
-
-  spec more = steps + [step]
-  claim written_parts == written_by(nodes, more) and disk_total == disk_after(more)
-  claim total_written(more) == total_written(steps) + total_of(step.writes)
-  claim are_steps_within(nodes, order, budget, more)
 }
 
 proof fn peaks_go_on(steps: [BudgetedStep], step: BudgetedStep, peak: Int, disk_peak: Int) {
