@@ -78,8 +78,7 @@ pub fn lower_bound(tree: Tree, order: [Int], is_bottleneck: [Bool]) -> Int {
 fn own_floor(tree: Tree, node: Int) -> Floor {
   proved require 0 <= node < tree.nodes.size
 
-  hill = tree.input_size(node) + tree.new_room(node) + tree.nodes[node].scratch
-  Floor { hill, valley: tree.nodes[node].size }
+  Floor { hill: tree.step_need(node), valley: tree.nodes[node].size }
 }
 
 // The last child to climb its hill does so on top of the other children's valleys.

@@ -1,6 +1,6 @@
 // The least memory that a tree can run in, if results can wait on disk.
 
-import ./rules { is_enough, is_least_budget, room_for_a_step, step_need }
+import ./rules { is_enough, is_least_budget, step_need }
 import ./tree { Node, Tree }
 
 // A budget was below the least. Of the nodes whose steps need that much, this names the lowest.
@@ -19,7 +19,7 @@ pub fn check(tree: Tree, budget: Int) fails BudgetError {
   claim if fails BudgetError(error) { error.is_true_of(tree.nodes) }
 
   node = neediest(tree)
-  need = need_of(tree, node)
+  need = tree.step_need(node)
   if budget < need { fail BudgetError { least: need, node } }
 }
 
@@ -32,7 +32,7 @@ fn neediest(tree: Tree) -> Int {
     invariant 0 <= found < tree.nodes.size and found <= node
     invariant most == if node == 0 { 0 } else { step_need(tree.nodes, found) }
 
-    need = need_of(tree, node)
+    need = tree.step_need(node)
     if need > most {
       found = node
       most = need
@@ -51,14 +51,5 @@ pub spec fn is_neediest(nodes: [Node], node: Int) -> Bool {
 pub fn least(tree: Tree) -> Int {
   claim is_least_budget(tree.nodes, result)
 
-  need_of(tree, neediest(tree))
-}
-
-fn need_of(tree: Tree, node: Int) -> Int {
-  proved require 0 <= node < tree.nodes.size
-  claim result == step_need(tree.nodes, node) and result >= 0
-  claim never panics
-
-  proof room_for_a_step(tree, node)
-  tree.input_size(node) + tree.new_room(node) + tree.nodes[node].scratch
+  tree.step_need(neediest(tree))
 }

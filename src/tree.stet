@@ -4,8 +4,8 @@ part proofs/tree
 
 import ./rules {
   ancestor, children_are_listed, children_of, climb_by_parent, climbs_add_up, inputs_fit,
-  is_in_branch, is_on_cycle, is_tree, is_valid_order, is_largest_input, new_room, overwritten_by,
-  position, positions, size_of_children, total_fits,
+  is_in_branch, is_largest_input, is_on_cycle, is_tree, is_valid_order, new_room, overwritten_by,
+  position, positions, room_for_a_step, size_of_children, step_need, total_fits,
 }
 
 // An amount of memory, in whatever unit the caller chooses.
@@ -131,6 +131,16 @@ internal fn Tree.new_room(self, node: Int) -> Int {
 
   input = @overwritten_by(node) else return @nodes[node].size
   max(@nodes[node].size - @nodes[input].size, 0)
+}
+
+// What a node's step holds even if every other result is on disk.
+internal fn Tree.step_need(self, node: Int) -> Int {
+  proved require 0 <= node < @nodes.size
+  claim result == step_need(@nodes, node) and result >= 0
+  claim never panics
+
+  proof room_for_a_step(self, node)
+  @input_size(node) + @new_room(node) + @nodes[node].scratch
 }
 
 fn list_children(nodes: [Node]) -> List<List<Int>> fails TreeError {
