@@ -112,7 +112,7 @@ proof fn only_the_root_is_left(tree: Tree, order: [Int]) {
   claim memory_after(nodes, order, tree.root) == nodes[tree.root].size
 
   positions(nodes, order)
-  root_is_above_all(tree, order[order.size - 1])
+  root_is_above_all(nodes, order, tree.root, order[order.size - 1])
   size_of_one(nodes, tree.root)
 }
 
@@ -159,7 +159,7 @@ proof fn summit_is_reached(
         .first_where(at => need(nodes, capped_peaks, list, at) >= capped_peaks[top])
       is some(end) {
     spec child = list[last_to_run(order, list, end)]
-    size_by_number(nodes, list[..end + 1])
+    sum_over_listed(list[..end + 1], nodes.size, id => size_at(nodes, id))
     prove size_of(nodes, list[..end + 1]) <= inputs_by(nodes, order, top, position(order, child))
     memory_after_a_child(tree, order, child, top)
     prove summit(nodes, capped_peaks, order, child) >= summit(nodes, capped_peaks, order, top)
@@ -207,7 +207,7 @@ proof fn summit_is_not_passed(
     prove lists_children(nodes, list, parent)
       and is_planned(nodes, capped_peaks, list, parent, capped_peaks[parent], budget)
     if list.find(node) is some(at) {
-      size_by_number(nodes, list[..at + 1])
+      sum_over_listed(list[..at + 1], nodes.size, id => size_at(nodes, id))
       prove every id in 0..nodes.size {
         list[..at + 1].has(id)
           == (nodes[id].parent == parent and position(order, id) <= position(order, node))
@@ -242,7 +242,7 @@ proof fn no_branch_order_is_better(
   prove every at in 0..order.size {
     memory_during(nodes, order, at) <= capped_peaks[tree.root]
   } by {
-    root_is_above_all(tree, order[at])
+    root_is_above_all(nodes, order, tree.root, order[at])
     summit_is_not_passed(tree, children, capped_peaks, order, order[at], tree.root, none)
   }
 

@@ -97,7 +97,8 @@ proof fn a_step_reaches(
   if floors[node] is some(floor) {
     if is_own(nodes, node, floor) {
       held_after_a_step(nodes, order, at)
-      valleys_are_below(nodes, floors, order[..count], node)
+      spec are_held = range_list(0, nodes.size).map(id => is_held(nodes, order[..count], id))
+      valleys_are_below(nodes, floors, node, are_held)
 
       // The step needs the node's hill, on top of results that are at least their valleys.
       prove memory_during(nodes, order, at) >= bound
@@ -130,21 +131,21 @@ proof fn valleys_after_a_step(nodes: [Node], floors: [Floor?], order: [Int], at:
   )
 }
 
-// Apart from one node, the results that are held take at least as much as their valleys.
-proof fn valleys_are_below(nodes: [Node], floors: [Floor?], done: [Int], node: Int) {
-  require are_justified(nodes, floors), is_held(nodes, done, node)
-  claim valleys_held(nodes, floors, done) - valley_of(floors, node)
-    <= held_after(nodes, done) - nodes[node].size
+// Apart from one node, a group of results takes at least as much as their valleys.
+proof fn valleys_are_below(nodes: [Node], floors: [Floor?], node: Int, is_in: [Bool]) {
+  spec ids = range_list(0, nodes.size)
+
+  require 0 <= node < nodes.size, is_in.size == nodes.size, is_in[node]
+  require every id in 0..nodes.size { valley_of(floors, id) <= nodes[id].size }
+
+  claim ids.sum(id => if is_in[id] { valley_of(floors, id) } else { 0 }) - valley_of(floors, node)
+    <= ids.sum(id => if is_in[id] { nodes[id].size } else { 0 }) - nodes[node].size
 
   sum_differs_at(
-    range_list(0, nodes.size),
+    ids,
     node,
-    id => if is_held(nodes, done, id) { nodes[id].size - valley_of(floors, id) } else { 0 },
-    id => if id != node and is_held(nodes, done, id) {
-      nodes[id].size - valley_of(floors, id)
-    } else {
-      0
-    },
+    id => if is_in[id] { nodes[id].size - valley_of(floors, id) } else { 0 },
+    id => if id != node and is_in[id] { nodes[id].size - valley_of(floors, id) } else { 0 },
   )
 }
 

@@ -15,7 +15,7 @@ proof fn root_has_the_total(tree: Tree, amounts: [Int]) {
   claim branch_total(tree.nodes, amounts, tree.root) == amounts.sum()
 
   prove every id in 0..amounts.size { is_in_branch(tree.nodes, id, tree.root) } by {
-    root_is_above_all(tree, id)
+    root_is_above_all(tree.nodes, tree.bottom_up, tree.root, id)
   }
 }
 

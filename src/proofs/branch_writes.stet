@@ -109,26 +109,6 @@ proof fn left_at_a_child(tree: Tree, order: [Int], amounts: [Int], child: Int, n
   }
 }
 
-proof fn left_by_number(nodes: [Node], amounts: [Int], ids: [Int]) {
-  require ids.all_distinct(id => id), every id in ids { 0 <= id < nodes.size }
-  require amounts.size == nodes.size
-  decreases ids.size
-  claim size_of(nodes, ids) - total_at(amounts, ids)
-    == range_list(0, nodes.size)
-      .sum(id => if ids.has(id) { left_of(nodes, amounts, id) } else { 0 })
-
-  if ids.last() is some(last) {
-    spec rest = ids[..ids.size - 1]
-    left_by_number(nodes, amounts, rest)
-    sum_differs_at(
-      range_list(0, nodes.size),
-      last,
-      id => if ids.has(id) { left_of(nodes, amounts, id) } else { 0 },
-      id => if rest.has(id) { left_of(nodes, amounts, id) } else { 0 },
-    )
-  }
-}
-
 // Of a child and those listed before it, the last to run needs at least as much as that child does
 // in the plan, but for what's written of its siblings.
 proof fn last_child_needs_as_much(
@@ -165,8 +145,15 @@ proof fn last_child_needs_as_much(
     positions(nodes, order)
   }
 
-  left_by_number(nodes, amounts, others)
-  sum_without(list[..end + 1], last, id => if 0 <= id < nodes.size { nodes[id].size } else { 0 })
+  // What's left of those others is among what's left of all the inputs that ran before.
+  prove size_of(nodes, others) - total_at(amounts, others)
+    == others.sum(id => left_of(nodes, amounts, id))
+  prove others.sum(id => left_of(nodes, amounts, id))
+      <= inputs_left(nodes, order, amounts, top, position(order, child)) by {
+    sum_over_listed(others, nodes.size, id => left_of(nodes, amounts, id))
+  }
+
+  sum_without(list[..end + 1], last, id => size_at(nodes, id))
   sum_without(list[..end + 1], last, id => if 0 <= id < amounts.size { amounts[id] } else { 0 })
   prove total_at(amounts, others) <= total_at(amounts, list[..end + 1]) <= total_at(amounts, list)
 }
@@ -304,7 +291,13 @@ proof fn shares_leave_room(
           == (nodes[id].parent == parent and position(order, id) < position(order, node))
       }
 
-      left_by_number(nodes, amounts, list[..at])
+      // What's left of the earlier siblings is their results, less their shares.
+      spec left = list[..at].sum(id => left_of(nodes, amounts, id))
+      prove left == size_of(nodes, list[..at]) - total_at(amounts, list[..at])
+      prove left == inputs_left(nodes, order, amounts, parent, position(order, node)) by {
+        sum_over_listed(list[..at], nodes.size, id => left_of(nodes, amounts, id))
+      }
+
       shares_add_up(nodes, children, overs, amounts, parent, at)
       prove need(nodes, capped_peaks, list, at) == size_of(nodes, list[..at]) + capped_peaks[node]
     }

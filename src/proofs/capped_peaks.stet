@@ -2,9 +2,11 @@
 
 part of branches
 
-spec fn size_of(nodes: [Node], ids: [Int]) -> Int {
-  ids.sum(id => if 0 <= id < nodes.size { nodes[id].size } else { 0 })
+spec fn size_at(nodes: [Node], id: Int) -> Int {
+  if 0 <= id < nodes.size { nodes[id].size } else { 0 }
 }
+
+spec fn size_of(nodes: [Node], ids: [Int]) -> Int { ids.sum(id => size_at(nodes, id)) }
 
 // How far a branch's capped peak is above its result.
 spec fn drop_of(nodes: [Node], capped_peaks: [Int], id: Int) -> Int {
@@ -58,20 +60,19 @@ spec fn is_planned(
 }
 
 // A sum over a list of different nodes is a sum over all the nodes that leaves out the rest.
-proof fn size_by_number(nodes: [Node], ids: [Int]) {
-  require ids.all_distinct(id => id), every id in ids { 0 <= id < nodes.size }
+proof fn sum_over_listed(ids: [Int], count: Int, amount: fn(Int) -> Int) {
+  require ids.all_distinct(id => id), every id in ids { 0 <= id < count }
   decreases ids.size
-  claim size_of(nodes, ids)
-    == range_list(0, nodes.size).sum(id => if ids.has(id) { nodes[id].size } else { 0 })
+  claim ids.sum(amount) == range_list(0, count).sum(id => if ids.has(id) { amount(id) } else { 0 })
 
   if ids.last() is some(last) {
     spec rest = ids[..ids.size - 1]
-    size_by_number(nodes, rest)
+    sum_over_listed(rest, count, amount)
     sum_differs_at(
-      range_list(0, nodes.size),
+      range_list(0, count),
       last,
-      id => if ids.has(id) { nodes[id].size } else { 0 },
-      id => if rest.has(id) { nodes[id].size } else { 0 },
+      id => if ids.has(id) { amount(id) } else { 0 },
+      id => if rest.has(id) { amount(id) } else { 0 },
     )
   }
 }
@@ -88,6 +89,6 @@ proof fn children_fit(tree: Tree, list: [Int], node: Int) {
       and size_of(nodes, list[..at]) + room_for(nodes, child) <= room_for(nodes, node)
   }
 
-  size_by_number(nodes, list)
+  sum_over_listed(list, nodes.size, id => size_at(nodes, id))
   room_for_a_step(tree, node)
 }

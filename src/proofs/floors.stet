@@ -82,28 +82,9 @@ proof fn inherited_floor_fits(tree: Tree, floors: [Floor?], node: Int) {
     room_for_a_step(tree, node)
 
     // The child's hill fits on top of its siblings' results, and so on top of their valleys.
-    other_valleys_are_below(nodes, floors, node, id)
+    valleys_are_below(nodes, floors, id, nodes.map(each => each.parent == node))
   }
 
   // The valleys are no more than the node's inputs, which fit in an Int.
   room_for_a_step(tree, node)
-}
-
-// Apart from one child, a node's inputs take at least as much as their valleys.
-proof fn other_valleys_are_below(nodes: [Node], floors: [Floor?], node: Int, child: Int) {
-  require 0 <= child < nodes.size, nodes[child].parent == node
-  require every id in 0..nodes.size { valley_of(floors, id) <= nodes[id].size }
-  claim valleys_of_children(nodes, floors, node) - valley_of(floors, child)
-    <= size_of_children(nodes, node) - nodes[child].size
-
-  sum_differs_at(
-    range_list(0, nodes.size),
-    child,
-    id => if nodes[id].parent == node { nodes[id].size - valley_of(floors, id) } else { 0 },
-    id => if id != child and nodes[id].parent == node {
-      nodes[id].size - valley_of(floors, id)
-    } else {
-      0
-    },
-  )
 }

@@ -60,7 +60,7 @@ pub proof fn branch_by_parent(tree: Tree, node: Int, top: Int) {
   climb_by_parent(tree.nodes, tree.bottom_up, node, top)
 }
 
-pub proof fn climb_by_parent(nodes: [Node], order: [Int], node: Int, top: Int) {
+proof fn climb_by_parent(nodes: [Node], order: [Int], node: Int, top: Int) {
   require is_valid_order(nodes, order), 0 <= node < nodes.size
   claim is_in_branch(nodes, node, top)
     == (node == top or (nodes[node].parent is some(parent) and is_in_branch(nodes, parent, top)))
@@ -116,14 +116,19 @@ pub proof fn top_runs_last(tree: Tree, order: [Int], node: Int, top: Int) {
   }
 }
 
-pub proof fn root_is_above_all(tree: Tree, node: Int) {
-  require 0 <= node < tree.nodes.size
-  decreases tree.nodes.size - position(tree.bottom_up, node)
-  claim is_in_branch(tree.nodes, node, tree.root)
+// This takes a list and not a Tree, since `Tree.new` needs it before there is one.
+pub proof fn root_is_above_all(nodes: [Node], order: [Int], root: Int, node: Int) {
+  require is_valid_order(nodes, order), 0 <= node < nodes.size
+  require every id, each in nodes {
+    if each.parent is some(parent) { 0 <= parent < nodes.size } else { id == root }
+  }
 
-  positions(tree.nodes, tree.bottom_up)
-  branch_by_parent(tree, node, tree.root)
-  if tree.nodes[node].parent is some(parent) { root_is_above_all(tree, parent) }
+  decreases order.size - position(order, node)
+  claim is_in_branch(nodes, node, root)
+
+  positions(nodes, order)
+  climb_by_parent(nodes, order, node, root)
+  if nodes[node].parent is some(parent) { root_is_above_all(nodes, order, root, parent) }
 }
 
 // A child's branch is part of its parent's, without the parent or the other children.

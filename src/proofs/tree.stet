@@ -46,18 +46,8 @@ proof fn valid_order_shows_a_tree(nodes: [Node], order: [Int], root: Int) {
   claim is_tree(nodes)
 
   prove every id in 0..nodes.size { is_in_branch(nodes, id, root) } by {
-    root_is_above(nodes, order, root, id)
+    root_is_above_all(nodes, order, root, id)
   }
-}
-
-proof fn root_is_above(nodes: [Node], order: [Int], root: Int, node: Int) {
-  require has_known_parents(nodes), is_only_root(nodes, root), is_valid_order(nodes, order)
-  require 0 <= node < nodes.size
-  decreases order.size - position(order, node)
-  claim is_in_branch(nodes, node, root)
-
-  climb_by_parent(nodes, order, node, root)
-  if nodes[node].parent is some(parent) { root_is_above(nodes, order, root, parent) }
 }
 
 proof fn pigeonhole_leaves_one(ids: [Int], count: Int) {
