@@ -129,7 +129,7 @@ Sizes are whole numbers in any unit, and can't be negative (`Amount.of(n)` tests
 Planning takes O(n log² n) time at worst, and doesn't recurse, so a tree can be any depth. A million nodes take about 0.5 to 2.5 seconds and 300 MB, depending on the shape (test/large.stet). Within a budget they take about as long, and up to about 550 MB, even if nearly every step writes.
 
 ## How far you can trust it
-**Proved,** for trees of every size and shape. The claims are in leastmem.stet, proved.stet, src/budget_laws.stet, src/in_place_laws.stet, src/tree.stet, src/plan.stet, src/budget.stet and src/spill.stet, in terms that src/rules.stet and src/spill_rules.stet define. src/proofs/ has the reasons.
+**Proved,** for trees of every size and shape. The claims are in leastmem.stet, laws/, src/tree.stet, src/plan.stet, src/budget.stet and src/spill.stet, in terms that src/rules.stet and src/spill_rules.stet define. src/proofs/ has the reasons.
 
 Trees and orders:
 - `Tree` accepts a list exactly when it forms one tree, and its results and largest scratch space total at most 2^63 - 1. What an error says is true, so the node that it names for a cycle is on one.

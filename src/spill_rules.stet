@@ -180,7 +180,7 @@ pub spec fn is_replay_within(nodes: [Node], order: [Int], budget: Int, plan: Bud
 
 // Whether every step of an order fits, if these amounts of the results are on disk while they wait.
 // Any way of spilling writes at least such amounts, whenever it writes and reads
-// (budget_laws.stet).
+// (laws/budgets.stet).
 pub spec fn makes_room(nodes: [Node], order: [Int], budget: Int, amounts: [Int]) -> Bool {
   opaque
 

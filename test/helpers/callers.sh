@@ -9,7 +9,7 @@ trap 'rm -rf "$work"' EXIT
 # Copies the package's sources, without any saved proofs, to $work/package.
 copy_package() {
   mkdir "$work/package"
-  cp -R ./*.stet src tests "$work/package"
+  cp -R ./*.stet laws src tests "$work/package"
 }
 
 # Adds the package in a folder to an empty program, which each caller starts as a copy of.

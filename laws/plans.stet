@@ -1,23 +1,7 @@
-// The harm that a plan must never do to a caller who follows it. This file is only here for its
-// proofs, and the package's users can't import it.
+// The harm that a plan must never do to a caller who follows it.
 
-part src/budget_laws, src/proofs/budget_laws
-part src/in_place_laws, src/proofs/in_place_laws
-
-import ./leastmem {
-  BudgetedPlan, BudgetedStep, Node, Plan, Tree, best_branch_plan, best_plan, least_budget,
-  plan_within, replay, replay_within,
-}
-import ./src/rules {
-  children_are_listed, children_of, held_after, held_after_a_step, is_branch_at_a_time, is_held,
-  is_largest_input, is_valid_order, memory_during, new_room, overwritten_by, result_is_covered,
-  size_of_children, step_need,
-}
-import ./src/spill_rules {
-  amount_of, are_parts, disk_after, disk_holds_what_is_due, due, due_from, dues, is_replay_within,
-  is_waiting, is_write_bound, left_waiting, makes_room, memory_within, no_more_is_written,
-  replay_writes_least, step_of_a_plan, sum_by_number, total_of, transfers_of_a_result, written_by,
-}
+import ../leastmem { Plan, Tree, best_branch_plan, best_plan, replay }
+import ../src/rules { is_branch_at_a_time }
 
 // No caller can find an order of their own that needs less memory.
 pub proof fn no_replay_peaks_lower(tree: Tree, order: List<Int>) {

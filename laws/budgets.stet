@@ -1,8 +1,19 @@
-// The harm that a budgeted plan must never do to a caller who follows it. Like proved.stet, this is
-// only here for its proofs. It adds up a plan's own steps, and doesn't go by the rules that chose
-// them.
+// The harm that a budgeted plan must never do to a caller who follows it. These laws add up a
+// plan's own steps, and don't go by the rules that chose them.
 
-part of proved
+import ../leastmem {
+  BudgetedPlan, BudgetedStep, Node, Plan, Tree, best_branch_plan, best_plan, plan_within,
+  replay_within,
+}
+import ../src/rules {
+  children_of, held_after, held_after_a_step, is_branch_at_a_time, is_held, is_valid_order,
+  memory_during, new_room, result_is_covered, size_of_children, step_need,
+}
+import ../src/spill_rules {
+  amount_of, are_parts, disk_after, disk_holds_what_is_due, due, dues, is_replay_within, is_waiting,
+  is_write_bound, left_waiting, memory_within, no_more_is_written, replay_writes_least,
+  step_of_a_plan, total_of, transfers_of_a_result, written_by,
+}
 
 // How much of a result is on disk, for a caller who has made these steps' writes and reads.
 spec fn part_on_disk(steps: [BudgetedStep], id: Int) -> Int {
@@ -204,5 +215,72 @@ pub proof fn nothing_is_interleaved_if_branches_fit(tree: Tree, budget: Int) {
       and by_branch.peak <= budget {
     fitting_plan_needs_no_disk(tree, by_branch, by_branch.order(), budget, ours.written + 1)
     written_is_not_negative(tree, ours.order(), budget, ours)
+  }
+}
+
+// The rest are the lemmas that those laws use.
+
+proof fn more_on_disk_leaves_less(tree: Tree, order: [Int], disk: [Int], more: [Int], at: Int) {
+  spec nodes = tree.nodes
+
+  require is_valid_order(nodes, order),
+    0 <= at < order.size,
+    are_parts(nodes, disk),
+    more.size == nodes.size
+  require every id in 0..nodes.size {
+    disk[id] <= more[id] and (disk[id] == 0 or is_waiting(nodes, order, id, at))
+  }
+
+  claim step_need(nodes, order[at]) + left_waiting(nodes, order, more, at)
+    <= memory_during(nodes, order, at) - disk.sum()
+
+  memory_within(tree, order, disk, at)
+}
+
+proof fn fitting_plan_needs_no_disk(tree: Tree, plan: Plan, order: [Int], budget: Int, bound: Int) {
+  spec nodes = tree.nodes
+
+  require plan.is_sound(nodes), order == plan.steps.map(step => step.node), plan.peak <= budget
+
+  claim is_valid_order(nodes, order)
+    and if is_write_bound(nodes, order, budget, bound) { bound <= 0 }
+
+  spec zeros = range_list(0, nodes.size).map(_ => 0)
+  prove every at in 0..order.size {
+    step_need(nodes, order[at]) + left_waiting(nodes, order, zeros, at) <= budget
+  } by {
+    more_on_disk_leaves_less(tree, order, zeros, zeros, at)
+  }
+}
+
+proof fn written_is_not_negative(tree: Tree, order: [Int], budget: Int, plan: BudgetedPlan) {
+  require is_replay_within(tree.nodes, order, budget, plan)
+  claim plan.written >= 0
+
+  disk_holds_what_is_due(tree, order, budget, plan.steps)
+}
+
+proof fn disk_holds_what_was_written(
+  tree: Tree,
+  order: List<Int>,
+  budget: Int,
+  plan: BudgetedPlan,
+  count: Int,
+  id: Int,
+) {
+  spec nodes = tree.nodes
+
+  require is_replay_within(nodes, order, budget, plan),
+    0 <= count <= plan.steps.size,
+    0 <= id < nodes.size
+  decreases count
+
+  spec steps = plan.steps[..count]
+  claim part_on_disk(steps, id)
+    == if due(nodes, order, id) >= count { written_by(nodes, steps)[id] } else { 0 }
+
+  if count > 0 {
+    disk_holds_what_was_written(tree, order, budget, plan, count - 1, id)
+    transfers_of_a_result(tree, order, budget, plan, count - 1, id)
   }
 }
