@@ -7,9 +7,8 @@
 part proofs/bound, proofs/floors
 
 import ./rules {
-  children_of, held_after, held_after_a_step, is_held, is_lower_bound, is_valid_order,
-  is_valid_start, max_int, memory_during, room_for, room_for_a_step, size_of_children, step_need,
-  what_a_step_holds,
+  held_after_a_step, is_held, is_lower_bound, is_valid_order, is_valid_start, max_int,
+  memory_during, room_for, room_for_a_step, step_need, what_a_step_holds,
 }
 import ./tree { Node, Tree }
 

@@ -8,15 +8,14 @@ part proofs/postorder
 
 import ./rules {
   branch_by_parent, branch_of_child, branch_peak_is_highest, branches_are_apart,
-  children_are_listed, given_back, given_back_within, held_after, held_after_a_step,
-  is_branch_at_a_time, is_branch_lower_bound, is_enough, is_held, is_in_branch, is_valid_order,
-  memory_after, memory_during, position, positions, room_for, room_for_a_step, root_is_above_all,
+  children_are_listed, given_back, given_back_within, held_after_a_step, is_branch_at_a_time,
+  is_branch_lower_bound, is_enough, is_held, is_in_branch, is_valid_order, memory_after,
+  memory_during, position, positions, room_for, room_for_a_step, root_is_above_all,
   runs_branches_in_turn, runs_branches_in_turn_within, size_of_children, size_of_one, step_need,
   top_runs_last,
 }
 import ./spill_rules {
-  are_parts, is_branch_write_bound, is_waiting, left_of, left_waiting, makes_room, sum_by_number,
-  total_at,
+  are_parts, is_branch_write_bound, is_waiting, left_of, left_waiting, makes_room, total_at,
 }
 import ./tree { Node, Tree }
 

@@ -14,10 +14,9 @@ import ./bound {
   Floor, are_exact, children_add_up, is_exact, is_reached_by, valley_of, valleys_of_children,
 }
 import ./rules {
-  branch_by_parent, branch_of_child, branches_are_apart, children_are_listed, held_after,
-  held_after_a_step, is_held, is_in_branch, is_valid_order, is_valid_start, max_int, memory_during,
-  min_int, new_room, position, positions, room_for, room_for_a_step, size_of_children, step_need,
-  top_runs_last, what_a_step_holds,
+  branch_of_child, branches_are_apart, children_are_listed, held_after, held_after_a_step, is_held,
+  is_in_branch, is_valid_order, is_valid_start, max_int, memory_during, min_int, new_room, position,
+  positions, room_for, room_for_a_step, size_of_children, step_need, what_a_step_holds,
 }
 import ./tree { Node, Tree }
 

@@ -8,14 +8,14 @@ part proofs/spill
 import ./plan { Plan, Step }
 import ./rules {
   children_are_listed, children_of, held_after, is_enough, is_valid_order, max_int, memory_during,
-  position, positions, step_need,
+  position, positions,
 }
 import ./spill_rules {
   adds_writes, are_parts, are_peaks_of, are_reads_of, are_steps_within, are_writes_in_turn,
-  disk_after, disk_during, disk_holds_what_is_due, due, due_from, dues, inputs_are_due,
-  is_replay_within, is_step_within, is_taken_before, is_waiting, is_write_bound, left_of,
-  left_waiting, memory_within, one_more_step, parts_fit, replay_writes_least, steps_go_on, total_at,
-  total_of, total_written, writes_are_added, written_by,
+  disk_after, disk_holds_what_is_due, due, dues, inputs_are_due, is_replay_within, is_step_within,
+  is_taken_before, is_waiting, is_write_bound, left_of, left_waiting, memory_within, one_more_step,
+  parts_fit, replay_writes_least, steps_go_on, total_at, total_of, total_written, writes_are_added,
+  written_by,
 }
 import ./tree { Node, Tree }
 

@@ -4,9 +4,9 @@
 part proofs/least_writes, proofs/spill_rules
 
 import ./rules {
-  children_are_listed, children_of, held_after, held_after_a_step, is_branch_at_a_time, is_held,
-  is_valid_order, max_int, memory_during, overwritten_by, position, positions, size_of_children,
-  sizes_by_number, step_need,
+  children_are_listed, children_of, held_after, is_branch_at_a_time, is_held, is_valid_order,
+  max_int, memory_during, overwritten_by, position, positions, size_of_children, sizes_by_number,
+  step_need,
 }
 import ./spill { BudgetedPlan, BudgetedStep, Transfer }
 import ./tree { Node, Tree }

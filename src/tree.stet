@@ -3,9 +3,9 @@
 part proofs/tree
 
 import ./rules {
-  ancestor, children_are_listed, children_of, climbs_add_up, inputs_fit, is_in_branch,
-  is_largest_input, is_on_cycle, is_tree, is_valid_order, new_room, overwritten_by, position,
-  positions, room_for_a_step, root_is_above_all, size_of_children, step_need, total_fits,
+  ancestor, children_are_listed, children_of, climbs_add_up, inputs_fit, is_in_branch, is_on_cycle,
+  is_tree, is_valid_order, new_room, overwritten_by, room_for_a_step, root_is_above_all,
+  size_of_children, step_need, total_fits,
 }
 
 // An amount of memory, in whatever unit the caller chooses.

@@ -1,6 +1,4 @@
-import leastmem {
-  BudgetError, BudgetedPlan, Node, OrderError, Tree, least_budget, replay, replay_within,
-}
+import leastmem { BudgetError, Node, OrderError, Tree, least_budget, replay, replay_within }
 import ./model
 import ./samples
 import ./spill_model { transfers }
