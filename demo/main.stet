@@ -23,7 +23,8 @@ fn main() {
 fn print_plan(title: Str, plan: Plan) {
   Console.print("{title}: {plan.peak} GB at the peak")
   for step in plan.steps {
-    // A real caller would compute step.node here, and then drop each result in step.frees.
+    // A real caller would compute step.node here, and then drop each result in step.frees except
+    // step.overwrites, whose room now holds the new result. See "Working in place" in README.md.
     freed = step.frees.map(node => job[node].0).join(", ")
     bar = "{"#".repeat(step.during)} {step.during}"
     line = "  {job[step.node].0.pad_end(10)} {bar}"

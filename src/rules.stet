@@ -5,8 +5,8 @@ part proofs/rules
 
 import ./tree { Node, Tree }
 
-// Proofs use these in place of the calls. If a `proved require` reached one of those, a program
-// that makes the same call couldn't be shown not to panic (slow/importer.sh).
+// Only claims and proofs use these, in place of the calls. If a `proved require` reached one of
+// those, a program that makes the same call couldn't be shown not to panic (slow/importer.sh).
 pub const min_int = Int.min_value()
 pub const max_int = Int.max_value()
 
