@@ -21,26 +21,14 @@ if [ "$(grep -c '^```stet$' README.md)" != 3 ]; then
   exit 1
 fi
 
-readme_example '# leastmem' | expect_release "the first example" '24, down from 30
-run 3 using 20, then free []
-run 2 using 24, then free [3]
-run 6 using 19, then free []
-run 5 using 23, then free [6]
-run 1 using 10, then free [2]
-run 4 using 18, then free [5]
-run 0 using 18, then free [1, 4]'
+within_a_budget='## Planning within a budget'
+expect_example '## Planning a computation'
+expect_example '## Working in place'
+expect_example "$within_a_budget"
 
-readme_example '## Working in place' | expect_release "the in-place example" 'peak 200
-run 1, putting its result in new room
-run 2, putting its result in new room
-run 0, putting its result over 1
-trim 1 to 100, and keep it as 0
-free 2'
-
-budget_example | expect_release "the budget example" "$budget_example_prints"
-
-{ printf 'must not panic\nmust terminate\n\n'; budget_example; } |
-  expect_release "the budget example, with no panic or endless loop" "$budget_example_prints"
+{ printf 'must not panic\nmust terminate\n\n'; readme_block "$within_a_budget" stet; } |
+  expect_release "the budget example, with no panic or endless loop" \
+    "$(readme_block "$within_a_budget" text)"
 
 expect_release "replay_within alone" 'peak 1, with 0 written' <<'END'
 import vendor/leastmem { Node, Tree, replay_within }

@@ -10,4 +10,4 @@ copy_package
 sed 's|^must |// must |' leastmem.stet > "$work/package/leastmem.stet"
 add_package "$work/package"
 
-budget_example | expect_release "the budget example" "$budget_example_prints"
+expect_example '## Planning within a budget'

@@ -18,13 +18,13 @@ add_package() {
   (cd "$work/empty" && stet add "$1" vendor/leastmem > /dev/null)
 }
 
-# Prints the first example after a heading in README.md.
-readme_example() {
-  awk -v heading="$1" '
+# Prints the first block of some kind after a heading in README.md.
+readme_block() {
+  awk -v heading="$1" -v kind="$2" '
     in_code && $0 == "```" { exit }
     in_code { print }
     $0 == heading { in_section = 1 }
-    in_section && $0 == "```stet" { in_code = 1 }
+    in_section && $0 == "```" kind { in_code = 1 }
   ' README.md
 }
 
@@ -55,14 +55,7 @@ expect_release() (
   printf '%s\n' "$2" | diff - "$work/printed"
 )
 
-budget_example() { readme_example '## Planning within a budget'; }
-budget_example_prints='peak 10, with 4 written
-run 1 using 9, then free []
-write 1 of 1
-run 3 using 10, then free []
-write 3 of 3
-run 4 using 10, then free []
-read 3 of 3
-run 2 using 10, then free [3, 4]
-read 1 of 1
-run 0 using 6, then free [1, 2]'
+# Releases the example under a heading in README.md, and expects it to print what's shown there.
+expect_example() {
+  readme_block "$1" stet | expect_release "the example under $1" "$(readme_block "$1" text)"
+}
