@@ -99,8 +99,10 @@ pub fn fit(tree: Tree, plan: Plan, budget: Int) -> BudgetedPlan {
   for at, step in plan.steps {
     invariant steps.size == at and are_steps_within(nodes, order, budget, steps)
     invariant is_disk_after(nodes, steps, disk) and are_peaks_of(steps, peak, disk.peak)
+
+    // The heap has every result that waits with some part in memory, with the next to write on top.
     invariant is_heap(candidates.items(), is_above)
-    invariant are_candidates(nodes, order, at, candidates.items(), disk.written_parts)
+      and are_candidates(nodes, order, at, candidates.items(), disk.written_parts)
 
     spec old_disk_peak = disk.peak
     fitted =

@@ -250,7 +250,6 @@ proof fn shares_add_up(
 
   if count > 0 {
     shares_add_up(nodes, children, overs, amounts, top, count - 1)
-    positions_in(list, nodes.size)
   }
 }
 
@@ -302,6 +301,7 @@ proof fn shares_leave_room(
       prove need(nodes, capped_peaks, list, at) == size_of(nodes, list[..at]) + capped_peaks[node]
     }
   } else {
+    // The root runs last, so nothing waits during its step.
     prove every id in 0..nodes.size { not is_waiting(nodes, order, id, position(order, node)) }
   }
 }
@@ -323,7 +323,6 @@ proof fn shares_have_no_surplus(
 
   positions(nodes, tree.bottom_up)
   spec list = children[top]
-  prove lists_children(nodes, list, top)
   prove every child in list { surplus(nodes, amounts, overs, child) <= amounts[child] } by {
     shares_have_no_surplus(tree, children, overs, amounts, child)
   }

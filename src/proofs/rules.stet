@@ -126,7 +126,6 @@ pub proof fn root_is_above_all(nodes: [Node], order: [Int], root: Int, node: Int
   decreases order.size - position(order, node)
   claim is_in_branch(nodes, node, root)
 
-  positions(nodes, order)
   climb_by_parent(nodes, order, node, root)
   if nodes[node].parent is some(parent) { root_is_above_all(nodes, order, root, parent) }
 }
