@@ -87,15 +87,15 @@ pub fn fit(tree: Tree, plan: Plan, budget: Int) -> BudgetedPlan {
   claim terminates
 
   spec nodes = tree.nodes
-  order = plan.order()
-  position_of = list_positions(tree, order)
+  spec order = plan.order()
+  position_of = list_positions(tree, plan)
 
   // A result that's been used stays in the heap. Those that still wait are all above it, and
   // writing them always makes enough room.
   var candidates = Heap<Candidate>()
   var disk = DiskUse { written_parts: List.filled(tree.nodes.size, 0) }
   var steps = List<BudgetedStep>(), peak = 0
-  steps.reserve(order.size)
+  steps.reserve(plan.steps.size)
   for at, step in plan.steps {
     invariant steps.size == at and are_steps_within(nodes, order, budget, steps)
     invariant is_disk_after(nodes, steps, disk) and are_peaks_of(steps, peak, disk.peak)
@@ -192,19 +192,21 @@ fn add_candidate(tree: Tree, edit candidates: Heap<Candidate>, node: Int, positi
   candidates.push(Candidate { node, due: position_of[parent] }, is_written_first)
 }
 
-// Each node's position in an order.
-fn list_positions(tree: Tree, order: [Int]) -> List<Int> {
+// Each node's position in a plan.
+fn list_positions(tree: Tree, plan: Plan) -> List<Int> {
+  spec order = plan.steps.map(step => step.node)
+
   proved require is_valid_order(tree.nodes, order)
   claim result.size == tree.nodes.size and every id, at in result { at == position(order, id) }
 
   proof positions(tree.nodes, order)
   var position_of = List.filled(tree.nodes.size, 0)
-  for at, node in order {
+  for at, step in plan.steps {
     invariant every id, found in position_of {
       position(order, id) >= at or found == position(order, id)
     }
 
-    position_of[node] = at
+    position_of[step.node] = at
   }
 
   position_of
