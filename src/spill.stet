@@ -73,7 +73,7 @@ type DiskUse {
   // The total of those parts.
   written: Int = 0,
   // How much is on disk now, and the most that ever was.
-  total: Int = 0,
+  in_use: Int = 0,
   peak: Int = 0,
 }
 
@@ -153,7 +153,7 @@ fn fit_step(
   prove at < nodes.size by { positions(nodes, order) }
   proof room_can_be_made(tree, order, budget, earlier)
   (reads, read_back) = list_reads(disk.written_parts, step.frees)
-  excess = max(step.during - (disk.total - read_back) - budget, 0)
+  excess = max(step.during - (disk.in_use - read_back) - budget, 0)
   writes = write_out(tree, edit candidates, edit disk.written_parts, excess, order, proof_only(at))
   proof writes_fit(tree, order, budget, earlier, writes, reads, disk.written_parts)
   disk.count_step(excess, read_back)
@@ -161,14 +161,14 @@ fn fit_step(
   fitted = BudgetedStep {
     node: step.node,
     frees: step.frees,
-    during: step.during - disk.total,
-    after: step.after - disk.total,
+    during: step.during - disk.in_use,
+    after: step.after - disk.in_use,
     writes,
     reads,
     overwrites: step.overwrites,
   }
 
-  prove is_step_within(nodes, order, budget, at, fitted, disk.written_parts, disk.total)
+  prove is_step_within(nodes, order, budget, at, fitted, disk.written_parts, disk.in_use)
   proof one_more_step(nodes, earlier, fitted)
   prove disk.written_parts == written_by(nodes, earlier + [fitted])
   proof steps_go_on(nodes, order, budget, earlier, fitted)
@@ -177,11 +177,11 @@ fn fit_step(
 
 // A step writes before it reads, so the disk is fullest between the two.
 fn DiskUse.count_step(edit self, written_out: Int, read_back: Int) {
-  proved require 0 <= read_back <= @total <= @written, 0 <= written_out <= max_int - @written
+  proved require 0 <= read_back <= @in_use <= @written, 0 <= written_out <= max_int - @written
 
   @written += written_out
-  @peak = max(@peak, @total + written_out)
-  @total += written_out - read_back
+  @peak = max(@peak, @in_use + written_out)
+  @in_use += written_out - read_back
 }
 
 // Lets later steps write a node's result. The root's is never written, since no step follows it.

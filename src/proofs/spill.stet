@@ -34,7 +34,7 @@ spec fn are_candidates(
 spec fn is_disk_after(nodes: [Node], steps: [BudgetedStep], disk: DiskUse) -> Bool {
   disk.written_parts == written_by(nodes, steps)
     and disk.written == total_written(steps)
-    and disk.total == disk_after(steps)
+    and disk.in_use == disk_after(steps)
 }
 
 // Whether a result is the first in turn of those that wait with some part in memory.
